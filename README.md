@@ -1,0 +1,3 @@
+# Overhead Passed Down the Line
+
+A full-screen terminal program that steps shared office costs down onto sponsored projects.

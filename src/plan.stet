@@ -1,0 +1,48 @@
+// Everything that the treasurer enters. The charges are worked out from it, and are never stored.
+import unicode
+import ./figures { Amount }
+
+pub data Service {
+  name: Text,
+  cost: Amount,
+  // What its use is counted in, such as "staff" or "hours".
+  measure: Text,
+}
+
+// The services are in the order that their pools are emptied.
+pub type Plan { pub readonly services: List<Service> = [] }
+
+pub type BadName = blank | taken(Text)
+
+pub fn BadName.message(self) -> Text {
+  match self {
+    :blank => "A name can't be blank."
+    :taken(name) => "The name {name} is already in use."
+  }
+}
+
+pub fn Plan.new() -> Plan { Plan {} }
+
+pub fn Plan.names(self) -> List<Text> { @services.map(service => service.name) }
+
+// Fails unless `name` can be told from every name but the one that it replaces.
+fn Plan.check_name(self, name: Str, replaces: Str? = none) {
+  key = unicode.name_key(name)
+  if key.is_empty() { fail BadName.blank }
+  for other in @names() {
+    if other != replaces and unicode.name_key(other) == key { fail BadName.taken(other) }
+  }
+}
+
+// A new service is emptied last.
+pub fn Plan.add_service(edit self, name: Str, cost: Amount, measure: Str) {
+  @check_name(name)
+  @services.push(Service { name, cost, measure })
+}
+
+pub fn Plan.change_service(edit self, at: Size, name: Str, cost: Amount, measure: Str) {
+  require at < @services.size
+
+  @check_name(name, replaces: @services[at].name)
+  @services[at] = Service { name, cost, measure }
+}

@@ -1,0 +1,39 @@
+// The services and their costs, in the order that their pools are emptied.
+import extra/term_ui as ui
+import ../app { App }
+import ../form { Form }
+import ./cells { figure_column, money }
+
+pub fn show(edit app: App) {
+  ui.panel("Pools, in the order that they're emptied", height: :fill, () => {
+    if app.plan.services.is_empty() {
+      ui.text("There are no services yet. Press a to add one, such as payroll.")
+    } else {
+      pools(edit app)
+    }
+  })
+
+  if ui.is_pressed(:char('a'), help: "add") { app.form = Form.for_service(app.plan, none) }
+  if app.plan.services.is_empty() { return }
+  if ui.is_pressed(:char('e'), help: "edit") { app.form = Form.for_service(app.plan, app.service) }
+}
+
+fn pools(edit app: App) {
+  columns = [
+    figure_column("Step"),
+    ui.TableColumn { title: "Service" },
+    ui.TableColumn { title: "Split by" },
+    figure_column("Own cost"),
+  ]
+
+  services = app.plan.services
+  app.service = ui.table_list("services", columns, services.size, app.service, (row, column) => {
+    service = services[row]
+    match column {
+      0 => cells.figure("{row + 1}")
+      1 => ui.label(service.name)
+      2 => ui.label(service.measure)
+      else => money(service.cost)
+    }
+  })
+}

@@ -1,0 +1,41 @@
+// What surrounds each screen: the keys that work everywhere, and the form that's open.
+import extra/term_ui as ui
+import ./app { App }
+import ./screens/cells
+import ./screens/services
+
+// This runs again after every key, so change the state only inside a handler, such as
+// `if ui.is_pressed(…)`.
+pub fn show(edit app: App) {
+  services.show(edit app)
+  if ui.is_pressed(:char('q'), help: "quit") { ui.quit() }
+  ui.key_help()
+  form_dialog(edit app)
+}
+
+fn form_dialog(edit app: App) {
+  edit form = app.form else return
+  var is_submitted = false, is_canceled = false
+  ui.dialog("form", form.title, width: :fixed(64), () => {
+    for edit field in form.fields {
+      ui.row(() => {
+        ui.label(field.label, width: :fixed(9))
+        if ui.text_input(field.label, edit field.typed, placeholder: field.hint) {
+          is_submitted = true
+        }
+      })
+    }
+
+    ui.text(form.mistake?.message else " ", style: cells.alarm)
+    ui.label("Enter saves · Tab next field · Ctrl-U clears · Esc cancels", style: cells.muted)
+    is_canceled = ui.is_pressed(:escape)
+  })
+
+  if is_canceled { app.form = none }
+  if is_submitted {
+    app.submit()
+    if app.form is some(refused) and refused.mistake is some(mistake) {
+      ui.focus(refused.fields[mistake.field].label)
+    }
+  }
+}

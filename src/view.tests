@@ -1,0 +1,46 @@
+// A Session runs the view with no terminal.
+import ./plan { Plan }
+
+const up = "\x1b[A"
+const escape = "\x1b"
+const clear = "\x15"
+
+// An app, and the terminal that it's drawn on.
+type Desk { app: App, session: ui.Session }
+
+fn Desk.new(take plan: Plan) -> Desk {
+  Desk { app: App.new(plan), session: ui.Session.new((80, 24)) }
+}
+
+// Types the keys, and returns the screen with single spaces between its words.
+fn Desk.press(edit self, keys: Str) -> Text {
+  @session.send_keys(keys)
+  edit app = @app
+  frame = @session.render((edit provider) => with ui.View = edit provider { show(edit app) })
+  frame.text().replace("│", " ").lines().map(line => line.words().list().join(" ")).join("\n")
+}
+
+test "a service is added and changed" {
+  var desk = Desk.new(Plan.new())
+  expect desk.press("").contains("no services yet")
+  expect desk.press("aPayroll\t$48,000\tstaff\r").contains("1 Payroll staff 48,000.00")
+  expect desk.press("aLegal\t900\thours\r").contains("2 Legal hours 900.00")
+  expect desk.press("{up}e\t{clear}50000.5\r").contains("1 Payroll staff 50,000.50")
+}
+
+test "a form with a mistake stays open, at the field to correct" {
+  var desk = Desk.new(Plan.new())
+  expect desk.press("aPayroll\t1,50\tstaff\r").contains("Enter dollars and cents")
+  expect desk.press("0\r").contains("1 Payroll staff 1,500.00")
+  expect desk.press("a \t5\r").contains("can't be blank")
+  expect desk.press("PAYROLL\r").contains("The name Payroll is already in use.")
+  expect not desk.press(escape).contains("New service")
+  expect desk.app.plan.services.size == 1
+}
+
+test "q is only a letter while a form is open" {
+  var desk = Desk.new(Plan.new())
+  expect desk.press("aEquipment\t1\r").contains("1 Equipment") and not desk.session.has_quit()
+  _ = desk.press("q")
+  expect desk.session.has_quit()
+}

@@ -3,10 +3,17 @@
 import ./form { Form }
 import ./plan { Plan }
 
+pub table Screen | title: Str {
+  services       | "Services"
+  projects       | "Projects"
+}
+
 pub data App {
   plan: Plan,
-  // The selected service.
+  screen: Screen = :services,
+  // The selected row of each list.
   service: Size = 0,
+  project: Size = 0,
   form: Form? = none,
 }
 
@@ -21,5 +28,6 @@ pub fn App.submit(edit self) {
   }
 
   if form.subject is :service(none) { @service = @plan.services.size - 1 }
+  if form.subject is :project(none) { @project = @plan.projects.size - 1 }
   @form = none
 }

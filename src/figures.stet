@@ -5,6 +5,41 @@ pub type Usd = Decimal(2)
 // An amount that was entered. The limit leaves room to add amounts up in 64 bits.
 pub type Amount = Usd where 0 <= it <= 999_999_999_999.99
 
+pub type Hundredths = Decimal(2)
+pub type Percent = Hundredths where 0 <= it <= 999.99
+
+// The most overhead that a grant will pay. A rate's base is usually the grant's direct costs.
+pub type Cap = amount(Amount) | rate(Rate)
+pub data Rate { percent: Percent, base: Amount }
+
+// A rate is rounded down, since rounding up would go beyond it.
+pub fn Cap.limit(self) -> Usd {
+  claim result >= 0
+  claim match self {
+    :amount(amount) => result == amount
+    :rate(rate) => result.units == rate.base.units * rate.percent.units / 10_000
+  }
+
+  match self {
+    :amount(amount) => amount
+    :rate(rate) => rate.base.mul_div(rate.percent.units, 10_000, :floor) else panic("it fits")
+  }
+}
+
+pub fn Cap.text(self) -> Text {
+  match self {
+    :amount(amount) => dollars(amount)
+    :rate(rate) => "{rate.percent.text().without_trailing_zeros()}% of {dollars(rate.base)}"
+  }
+}
+
+// Reads "5,000" or "10% of 80,000".
+pub fn read_cap(text: Str) -> Cap? {
+  (number, some(rest)) = text.cut('%') else return :amount(try read_amount(text))
+  percent = try Percent.of(try Hundredths.read(try plain_digits(number.trim())))
+  :rate(Rate { percent, base: try read_amount(try rest.trim().strip_prefix("of")) })
+}
+
 // Reads dollars and cents, such as "$1,250.50".
 pub fn read_amount(text: Str) -> Amount? {
   digits = try plain_digits(text.trim().trim_prefix("$"))

@@ -14,3 +14,13 @@ test "an amount is never rounded or guessed at" {
 test "an amount reads back as it's shown" (amount: Amount) {
   expect read_amount(dollars(amount)) == amount
 }
+
+test "a cap is an amount, or a rate that's rounded down" {
+  expect read_cap("$5,000")?.limit() == 5000
+  expect read_cap("12.5% of $80,000")?.limit() == 10_000
+  expect read_cap("10 % of 0.99")?.limit() == 0.09
+  expect read_cap("999.99% of 999,999,999,999.99")?.limit() == 9_999_899_999_999.90
+  expect read_cap(each("10%", "10% of", "% of 5", "-1% of 5", "1000% of 5", "10% 5", "x")) is none
+}
+
+test "a cap reads back as it's shown" (cap: Cap) { expect read_cap(cap.text()) == cap }

@@ -1,6 +1,6 @@
 // Everything that the treasurer enters. The charges are worked out from it, and are never stored.
 import unicode
-import ./figures { Amount }
+import ./figures { Amount, Cap }
 
 pub data Service {
   name: Text,
@@ -9,8 +9,14 @@ pub data Service {
   measure: Text,
 }
 
-// The services are in the order that their pools are emptied.
-pub type Plan { pub readonly services: List<Service> = [] }
+// A project and the grant that pays for it.
+pub data Project { name: Text, cap: Cap? }
+
+pub type Plan {
+  // In the order that their pools are emptied.
+  pub readonly services: List<Service> = [],
+  pub readonly projects: List<Project> = [],
+}
 
 pub type BadName = blank | taken(Text)
 
@@ -23,7 +29,10 @@ pub fn BadName.message(self) -> Text {
 
 pub fn Plan.new() -> Plan { Plan {} }
 
-pub fn Plan.names(self) -> List<Text> { @services.map(service => service.name) }
+// A *party* is a service or a project. They're numbered in this order, with the services first.
+pub fn Plan.names(self) -> List<Text> {
+  @services.map(service => service.name) + @projects.map(project => project.name)
+}
 
 // Fails unless `name` can be told from every name but the one that it replaces.
 fn Plan.check_name(self, name: Str, replaces: Str? = none) {
@@ -45,4 +54,16 @@ pub fn Plan.change_service(edit self, at: Size, name: Str, cost: Amount, measure
 
   @check_name(name, replaces: @services[at].name)
   @services[at] = Service { name, cost, measure }
+}
+
+pub fn Plan.add_project(edit self, name: Str, cap: Cap?) {
+  @check_name(name)
+  @projects.push(Project { name, cap })
+}
+
+pub fn Plan.change_project(edit self, at: Size, name: Str, cap: Cap?) {
+  require at < @projects.size
+
+  @check_name(name, replaces: @projects[at].name)
+  @projects[at] = Project { name, cap }
 }

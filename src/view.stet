@@ -1,16 +1,36 @@
 // What surrounds each screen: the keys that work everywhere, and the form that's open.
 import extra/term_ui as ui
-import ./app { App }
+import extra/tui { Style }
+import ./app { App, Screen }
 import ./screens/cells
+import ./screens/projects
 import ./screens/services
 
 // This runs again after every key, so change the state only inside a handler, such as
 // `if ui.is_pressed(…)`.
 pub fn show(edit app: App) {
-  services.show(edit app)
+  tabs(edit app)
+  match app.screen {
+    :services => services.show(edit app)
+    :projects => projects.show(edit app)
+  }
+
   if ui.is_pressed(:char('q'), help: "quit") { ui.quit() }
   ui.key_help()
   form_dialog(edit app)
+}
+
+fn tabs(edit app: App) {
+  ui.row(
+    gap: 1,
+    () => for at, screen in Screen.all {
+      ui.row(() => {
+        style = Style { bold: screen == app.screen, reverse: screen == app.screen }
+        ui.label(" {at + 1} {screen.title} ", style: style)
+        if ui.is_pressed(:char(Char(u8('1' + at)))) or ui.is_clicked() { app.screen = screen }
+      })
+    },
+  )
 }
 
 fn form_dialog(edit app: App) {

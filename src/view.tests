@@ -44,3 +44,18 @@ test "q is only a letter while a form is open" {
   _ = desk.press("q")
   expect desk.session.has_quit()
 }
+
+test "a project's cap is an amount, a rate or nothing" {
+  var desk = Desk.new(Plan.new())
+  expect desk.press("2").contains("no projects yet")
+  expect desk.press("aStars\t5000\r").contains("Stars 5,000.00")
+  expect desk.press("aGenes\t10%\r").contains("a rate and its base")
+  expect desk.press(" of 80000\r").contains("Genes 8,000.00")
+  expect desk.press("e").contains("Cap 10% of 80,000.00")
+  expect desk.press("\t{clear}\r").contains("Genes none")
+}
+
+test "a project can't have a service's name" {
+  var desk = Desk.new(Plan.new())
+  expect desk.press("aLegal\t1\r2alegal\r").contains("The name Legal is already in use.")
+}

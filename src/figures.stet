@@ -48,6 +48,16 @@ pub fn read_amount(text: Str) -> Amount? {
 
 pub fn dollars(amount: Usd) -> Text { amount.text().with_commas() }
 
+// How much someone uses a service, in that service's own measure, such as 2.5 staff.
+pub type Quantity = Decimal(4)
+pub type Usage = Quantity where 0 <= it <= 999_999_999.9999
+
+pub fn read_usage(text: Str) -> Usage? {
+  Usage.of(try Quantity.read(try plain_digits(text.trim())))
+}
+
+pub fn quantity(count: Quantity) -> Text { count.text().without_trailing_zeros().with_commas() }
+
 // Removes the commas between thousands. A comma anywhere else is refused, since "1,50" may have
 // been meant as one and a half.
 fn plain_digits(text: Str) -> Text? {

@@ -24,3 +24,10 @@ test "a cap is an amount, or a rate that's rounded down" {
 }
 
 test "a cap reads back as it's shown" (cap: Cap) { expect read_cap(cap.text()) == cap }
+
+test "a use has up to four places" {
+  expect read_usage("1,200.125") == 1200.125 and quantity(1200) == "1,200" and quantity(0) == "0"
+  expect read_usage(each("", "-1", "0.00001", "1,000,000,000", "$5")) is none
+}
+
+test "a use reads back as it's shown" (usage: Usage) { expect read_usage(quantity(usage)) == usage }

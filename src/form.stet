@@ -1,12 +1,12 @@
 // The forms that figures are typed into, and what each does to the plan.
 import unicode
-import ./figures { Amount, Cap, dollars }
+import ./figures { Amount, Cap, Usage, dollars }
 import ./plan { BadName, Plan }
 
 pub data Field { label: Text, hint: Text, typed: Text = "" }
 
 // What a form adds or changes. A position of none means a new one.
-pub type Subject = service(Size?) | project(Size?)
+pub type Subject = service(Size?) | project(Size?) | use(service: Size, party: Size)
 
 pub data Mistake { field: Size, message: Text }
 
@@ -46,6 +46,18 @@ pub fn Form.for_project(plan: Plan, at: Size?) -> Form {
   Form { title, subject: :project(at), fields }
 }
 
+pub fn Form.for_use(plan: Plan, at: Size, party: Size) -> Form {
+  service = plan.services[at]
+  user = plan.names()[party]
+  usage = service.use_by(user)
+  typed = if usage == 0 { "" } else { figures.quantity(usage) }
+  Form {
+    title: "How much {user} uses {service.name}",
+    subject: :use(at, party),
+    fields: [Field { label: "Use", hint: service.measure, typed }],
+  }
+}
+
 // Returns the plan with the form's figures in it.
 pub fn Form.applied_to(self, take plan: Plan) -> Plan fails Mistake {
   {
@@ -54,6 +66,7 @@ pub fn Form.applied_to(self, take plan: Plan) -> Plan fails Mistake {
       :service(some(at)) => plan.change_service(at, @text(0), @cost(), @text(2))
       :project(none) => plan.add_project(@text(0), @cap())
       :project(some(at)) => plan.change_project(at, @text(0), @cap())
+      :use(service, party) => plan.set_use(service, party, @usage())
     }
   } catch BadName(problem) {
     fail Mistake { field: 0, message: problem.message() }
@@ -79,4 +92,10 @@ fn Form.cap(self) -> Cap? {
   }
 
   cap
+}
+
+fn Form.usage(self) -> Usage {
+  if @text(0).is_empty() { return 0 }
+  figures.read_usage(@text(0))
+    else fail Mistake { field: 0, message: "Enter a number from 0 to 999,999,999.9999." }
 }

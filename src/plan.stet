@@ -1,13 +1,17 @@
 // Everything that the treasurer enters. The charges are worked out from it, and are never stored.
 import unicode
-import ./figures { Amount, Cap }
+import ./figures { Amount, Cap, Usage }
 
 pub data Service {
   name: Text,
   cost: Amount,
   // What its use is counted in, such as "staff" or "hours".
   measure: Text,
+  // How much each project or other service uses it, by name. One that's left out doesn't use it.
+  users: Map<Text, Usage> = Map(),
 }
+
+pub fn Service.use_by(self, name: Str) -> Usage { @users.get(name) else 0 }
 
 // A project and the grant that pays for it.
 pub data Project { name: Text, cap: Cap? }
@@ -53,7 +57,8 @@ pub fn Plan.change_service(edit self, at: Size, name: Str, cost: Amount, measure
   require at < @services.size
 
   @check_name(name, replaces: @services[at].name)
-  @services[at] = Service { name, cost, measure }
+  @rename_user(@services[at].name, name)
+  @services[at] = Service { ..@services[at], name, cost, measure }
 }
 
 pub fn Plan.add_project(edit self, name: Str, cap: Cap?) {
@@ -65,5 +70,20 @@ pub fn Plan.change_project(edit self, at: Size, name: Str, cap: Cap?) {
   require at < @projects.size
 
   @check_name(name, replaces: @projects[at].name)
+  @rename_user(@projects[at].name, name)
   @projects[at] = Project { name, cap }
+}
+
+fn Plan.rename_user(edit self, from: Str, to: Str) {
+  for edit service in @services {
+    if service.users.swap_remove(from) is some(usage) { service.users[to] = usage }
+  }
+}
+
+pub fn Plan.set_use(edit self, service: Size, party: Size, usage: Usage) {
+  require service < @services.size and party < @services.size + @projects.size and party != service
+
+  name = @names()[party]
+  edit users = @services[service].users
+  if usage == 0 { _ = users.swap_remove(name) } else { users[name] = usage }
 }

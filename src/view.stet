@@ -5,6 +5,7 @@ import ./app { App, Screen }
 import ./screens/cells
 import ./screens/projects
 import ./screens/services
+import ./screens/steps
 
 // This runs again after every key, so change the state only inside a handler, such as
 // `if ui.is_pressed(…)`.
@@ -13,6 +14,7 @@ pub fn show(edit app: App) {
   match app.screen {
     :services => services.show(edit app)
     :projects => projects.show(edit app)
+    :steps => steps.show(edit app)
   }
 
   if ui.is_pressed(:char('q'), help: "quit") { ui.quit() }

@@ -2,6 +2,7 @@
 import ./plan { Plan }
 
 const up = "\x1b[A"
+const left = "\x1b[D"
 const escape = "\x1b"
 const clear = "\x15"
 
@@ -58,4 +59,16 @@ test "a project's cap is an amount, a rate or nothing" {
 test "a project can't have a service's name" {
   var desk = Desk.new(Plan.new())
   expect desk.press("aLegal\t1\r2alegal\r").contains("The name Legal is already in use.")
+}
+
+test "uses are entered down a column, and follow a change of name" {
+  var desk = Desk.new(Plan.new())
+  expect desk.press("3").contains("Add a service and a project first")
+  _ = desk.press("1aPayroll\t900\raLegal\t300\r2aStars\raGenes\r3{left}")
+  expect desk.press("\r-2\r").contains("Enter a number")
+  _ = desk.press("{clear}2.5\r\r4\r\r1\r")
+  _ = desk.press("2e{clear}Cells\r")
+  screen = desk.press("3")
+  expect screen.contains("Step 1 of 2: Payroll")
+  expect screen.contains("Stars 2.5") and screen.contains("Cells 4") and screen.contains("Legal 1")
 }

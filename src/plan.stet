@@ -58,7 +58,10 @@ pub fn Plan.change_service(edit self, at: Size, name: Str, cost: Amount, measure
 
   @check_name(name, replaces: @services[at].name)
   @rename_user(@services[at].name, name)
-  @services[at] = Service { ..@services[at], name, cost, measure }
+  edit service = @services[at]
+  service.name = name
+  service.cost = cost
+  service.measure = measure
 }
 
 pub fn Plan.add_project(edit self, name: Str, cap: Cap?) {

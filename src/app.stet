@@ -1,5 +1,6 @@
 // The state of the interface, and what the treasurer can do to it. It knows nothing of the
 // terminal.
+import ./books { Books }
 import ./form { Form }
 import ./plan { Plan }
 
@@ -10,7 +11,8 @@ pub table Screen | title: Str {
 }
 
 pub data App {
-  plan: Plan,
+  // Frozen, since the whole App is copied for each key.
+  books: Frozen<Books>,
   screen: Screen = :services,
   // The selected row of each list.
   service: Size = 0,
@@ -19,29 +21,33 @@ pub data App {
   form: Form? = none,
 }
 
-pub fn App.new(take plan: Plan) -> App { App { plan } }
+pub fn App.new(take plan: Plan) -> App { App { books: Frozen.of(Books.new(plan)) } }
 
 // The parties that could use the selected service: the projects, and then the other services.
 pub fn App.users(self) -> List<Size> {
-  services = @plan.services.size
-  parties: List<Size> = List.filled_by(services + @plan.projects.size, at => at)
+  services = @books.plan.services.size
+  parties: List<Size> = List.filled_by(services + @books.plan.projects.size, at => at)
   parties.filter(at => at >= services) + parties.filter(at => at < services and at != @service)
 }
 
 // Enters the open form's figures and closes it, or leaves it open with its mistake.
 pub fn App.submit(edit self) {
   edit form = @form else return
-  @plan = form.applied_to(copy @plan) catch mistake {
+  changed = form.applied_to(@books.plan) catch mistake {
     form.mistake = mistake
     return
   }
 
-  match form.subject {
-    :service(at) => @service = at else @plan.services.size - 1
-    :project(at) => @project = at else @plan.projects.size - 1
+  subject = form.subject
+  @form = none
+  @enter(changed)
+  match subject {
+    :service(at) => @service = at else @books.plan.services.size - 1
+    :project(at) => @project = at else @books.plan.projects.size - 1
     // Uses are entered down a column, so this moves on to the next.
     :use(_, _) => if @user + 1 < @users().size { @user += 1 }
   }
-
-  @form = none
 }
+
+// Every change to the plan goes through here.
+fn App.enter(edit self, take changed: Plan) { @books = Frozen.of(Books.new(changed)) }

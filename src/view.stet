@@ -1,7 +1,9 @@
 // What surrounds each screen: the keys that work everywhere, and the form that's open.
 import extra/term_ui as ui
-import extra/tui { Style }
+import extra/tui { Run, Style }
 import ./app { App, Screen }
+import ./books { Books }
+import ./figures { dollars }
 import ./screens/cells
 import ./screens/projects
 import ./screens/services
@@ -18,6 +20,7 @@ pub fn show(edit app: App) {
   }
 
   if ui.is_pressed(:char('q'), help: "quit") { ui.quit() }
+  totals(app.books)
   ui.key_help()
   form_dialog(edit app)
 }
@@ -33,6 +36,19 @@ fn tabs(edit app: App) {
       })
     },
   )
+}
+
+fn totals(books: Books) {
+  uncovered = books.outcome.uncovered()
+  ui.styled_text([
+    Run {
+      text: "Costs {dollars(books.costs())} = allocated {dollars(books.outcome.allocated())} + ",
+    },
+    Run {
+      text: "uncovered {dollars(uncovered)}",
+      style: if uncovered > 0 { cells.caution } else { Style {} },
+    },
+  ])
 }
 
 fn form_dialog(edit app: App) {

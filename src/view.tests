@@ -1,8 +1,10 @@
 // A Session runs the view with no terminal.
 import ./plan { Plan }
+import ./plans { office }
 
 const up = "\x1b[A"
 const left = "\x1b[D"
+const right = "\x1b[C"
 const escape = "\x1b"
 const clear = "\x15"
 
@@ -36,7 +38,7 @@ test "a form with a mistake stays open, at the field to correct" {
   expect desk.press("a \t5\r").contains("can't be blank")
   expect desk.press("PAYROLL\r").contains("The name Payroll is already in use.")
   expect not desk.press(escape).contains("New service")
-  expect desk.app.plan.services.size == 1
+  expect desk.app.books.plan.services.size == 1
 }
 
 test "q is only a letter while a form is open" {
@@ -49,11 +51,11 @@ test "q is only a letter while a form is open" {
 test "a project's cap is an amount, a rate or nothing" {
   var desk = Desk.new(Plan.new())
   expect desk.press("2").contains("no projects yet")
-  expect desk.press("aStars\t5000\r").contains("Stars 5,000.00")
+  expect desk.press("aStars\t5000\r").contains("Stars 0.00 5,000.00")
   expect desk.press("aGenes\t10%\r").contains("a rate and its base")
-  expect desk.press(" of 80000\r").contains("Genes 8,000.00")
+  expect desk.press(" of 80000\r").contains("Genes 0.00 8,000.00")
   expect desk.press("e").contains("Cap 10% of 80,000.00")
-  expect desk.press("\t{clear}\r").contains("Genes none")
+  expect desk.press("\t{clear}\r").contains("Genes 0.00 none")
 }
 
 test "a project can't have a service's name" {
@@ -70,5 +72,30 @@ test "uses are entered down a column, and follow a change of name" {
   _ = desk.press("2e{clear}Cells\r")
   screen = desk.press("3")
   expect screen.contains("Step 1 of 2: Payroll")
-  expect screen.contains("Stars 2.5") and screen.contains("Cells 4") and screen.contains("Legal 1")
+  expect screen.contains("Stars project 2.5")
+    and screen.contains("Cells project 4")
+    and screen.contains("Legal later pool 1")
+}
+
+test "the screens show each pool, step and charge" {
+  var desk = Desk.new(office())
+  expect desk.press("").contains("2 Legal hours 500.00 100.00 600.00")
+
+  projects = desk.press("2")
+  expect projects.contains("Stars 1,150.00 900.00 900.00 250.00\nGenes 550.00 none 550.00 0.00")
+  expect projects.contains("Costs 1,700.00 = allocated 1,450.00 + uncovered 250.00")
+
+  step = desk.press("3{right}")
+  expect step.contains("Own cost 500.00 + received 100.00 = pool 600.00")
+  expect step.contains("Stars project 20 66.7% 400.00\nGenes project 0 - 0.00")
+  expect step.contains("Payroll already emptied 20 - 0.00\nBooks later pool 10 33.3% 200.00")
+}
+
+test "a pool with no users is named wherever its amount would be missed" {
+  var desk = Desk.new(office())
+  expect desk.press("aRent\t75\r").contains("4 Rent 75.00 0.00 no users")
+  expect desk.press("3").contains("the whole pool is uncovered")
+  projects = desk.press("2")
+  expect projects.contains("Also uncovered, with no users left: Rent 75.00")
+  expect projects.contains("Costs 1,775.00 = allocated 1,450.00 + uncovered 325.00")
 }

@@ -4,6 +4,7 @@ import extra/tui { Style }
 import ../figures { Usd, dollars }
 
 pub const muted = Style { dim: true }
+pub const caution = Style { color: :yellow }
 pub const alarm = Style { color: :red, bold: true }
 
 // A column of figures grows to fit them, so that names are cut short before amounts are.
@@ -16,3 +17,8 @@ pub fn figure(text: Str, style: Style = Style {}) {
 }
 
 pub fn money(amount: Usd, style: Style = Style {}) { figure(dollars(amount), style) }
+
+// An amount that nobody pays stands out, unless it's nothing.
+pub fn shortfall(amount: Usd) {
+  money(amount, if amount == 0 { muted } else { caution })
+}

@@ -1,31 +1,62 @@
-// The projects, and their grants' caps.
+// The projects, what each one's grant pays, and what's left uncovered.
 import extra/term_ui as ui
 import ../app { App }
+import ../books { Books }
+import ../figures { dollars }
 import ../form { Form }
 import ./cells { figure_column, money }
 
 pub fn show(edit app: App) {
   ui.panel("Projects", height: :fill, () => {
-    if app.plan.projects.is_empty() {
+    if app.books.plan.projects.is_empty() {
       ui.text("There are no projects yet. Press a to add one.")
     } else {
       charges(edit app)
     }
+
+    stranded_pools(app.books)
   })
 
-  if ui.is_pressed(:char('a'), help: "add") { app.form = Form.for_project(app.plan, none) }
-  if app.plan.projects.is_empty() { return }
-  if ui.is_pressed(:char('e'), help: "edit") { app.form = Form.for_project(app.plan, app.project) }
+  if ui.is_pressed(:char('a'), help: "add") { app.form = Form.for_project(app.books.plan, none) }
+  if app.books.plan.projects.is_empty() { return }
+  if ui.is_pressed(:char('e'), help: "edit") {
+    app.form = Form.for_project(app.books.plan, app.project)
+  }
 }
 
 fn charges(edit app: App) {
-  columns = [ui.TableColumn { title: "Project" }, figure_column("Cap")]
-  projects = app.plan.projects
+  columns = [
+    ui.TableColumn { title: "Project" },
+    figure_column("Share"),
+    figure_column("Cap"),
+    figure_column("Allocated"),
+    figure_column("Uncovered"),
+  ]
+  projects = app.books.plan.projects
   app.project = ui.table_list("projects", columns, projects.size, app.project, (row, column) => {
     project = projects[row]
+    charge = app.books.outcome.charges[row]
     match column {
       0 => ui.label(project.name)
-      else => if project.cap is some(cap) { money(cap.limit()) } else { cells.figure("none") }
+      1 => money(charge.share())
+      2 => if project.cap is some(cap) { money(cap.limit()) } else { cells.figure("none") }
+      3 => money(charge.allocated)
+      else => cells.shortfall(charge.uncovered)
     }
+  })
+}
+
+// These are the rest of the uncovered total, which no project's row shows.
+fn stranded_pools(books: Books) {
+  var pools = List<Text>()
+  for at, step in books.outcome.steps {
+    if step.stranded > 0 {
+      pools.push("{books.plan.services[at].name} {dollars(step.stranded)}")
+    }
+  }
+
+  if pools.is_empty() { return }
+  ui.column(height: :at_most(3), () => {
+    ui.text("Also uncovered, with no users left: {pools.join("; ")}", style: cells.caution)
   })
 }

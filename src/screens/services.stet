@@ -6,16 +6,18 @@ import ./cells { figure_column, money }
 
 pub fn show(edit app: App) {
   ui.panel("Pools, in the order that they're emptied", height: :fill, () => {
-    if app.plan.services.is_empty() {
+    if app.books.plan.services.is_empty() {
       ui.text("There are no services yet. Press a to add one, such as payroll.")
     } else {
       pools(edit app)
     }
   })
 
-  if ui.is_pressed(:char('a'), help: "add") { app.form = Form.for_service(app.plan, none) }
-  if app.plan.services.is_empty() { return }
-  if ui.is_pressed(:char('e'), help: "edit") { app.form = Form.for_service(app.plan, app.service) }
+  if ui.is_pressed(:char('a'), help: "add") { app.form = Form.for_service(app.books.plan, none) }
+  if app.books.plan.services.is_empty() { return }
+  if ui.is_pressed(:char('e'), help: "edit") {
+    app.form = Form.for_service(app.books.plan, app.service)
+  }
 }
 
 fn pools(edit app: App) {
@@ -24,16 +26,25 @@ fn pools(edit app: App) {
     ui.TableColumn { title: "Service" },
     ui.TableColumn { title: "Split by" },
     figure_column("Own cost"),
+    figure_column("Received"),
+    figure_column("Passed on"),
   ]
 
-  services = app.plan.services
+  services = app.books.plan.services
   app.service = ui.table_list("services", columns, services.size, app.service, (row, column) => {
     service = services[row]
+    step = app.books.outcome.steps[row]
     match column {
       0 => cells.figure("{row + 1}")
       1 => ui.label(service.name)
       2 => ui.label(service.measure)
-      else => money(service.cost)
+      3 => money(service.cost)
+      4 => money(step.pool - service.cost)
+      else => if step.stranded > 0 {
+        cells.figure("no users", cells.caution)
+      } else {
+        money(step.pool)
+      }
     }
   })
 }

@@ -1,12 +1,15 @@
-// One service at a time, and who uses it.
+// One service at a time: who uses it, and where its pool goes.
 import extra/term_ui as ui
+import extra/tui { Style }
 import ../app { App }
-import ../figures
+import ../figures { dollars }
 import ../form { Form }
+import ../plan { Service }
+import ../stepdown { Step }
 import ./cells { figure, figure_column }
 
 pub fn show(edit app: App) {
-  steps = app.plan.services.size
+  steps = app.books.plan.services.size
   users = app.users()
   if steps == 0 or users.is_empty() {
     return ui.panel("Use and steps", height: :fill, () => {
@@ -14,26 +17,63 @@ pub fn show(edit app: App) {
     })
   }
 
-  title = "Step {app.service + 1} of {steps}: {app.plan.services[app.service].name}"
+  title = "Step {app.service + 1} of {steps}: {app.books.plan.services[app.service].name}"
   ui.panel(title, height: :fill, () => shares(edit app, users))
 
   if ui.is_pressed(:enter, help: "enter use") or ui.is_pressed(:char('e')) {
-    app.form = Form.for_use(app.plan, app.service, users[app.user])
+    app.form = Form.for_use(app.books.plan, app.service, users[app.user])
   }
 
   if ui.is_pressed(:left, help: "earlier step") and app.service > 0 { app.service -= 1 }
   if ui.is_pressed(:right, help: "later step") and app.service + 1 < steps { app.service += 1 }
 }
 
+fn summary(service: Service, step: Step) {
+  received = step.pool - service.cost
+  ui.text(
+    "Own cost {dollars(service.cost)} + received {dollars(received)} = pool {dollars(step.pool)}"
+  )
+  if step.stranded > 0 {
+    ui.text("Nobody that's left uses it, so the whole pool is uncovered.", style: cells.caution)
+  } else if not service.measure.is_empty() {
+    ui.label("Split by {service.measure}", style: cells.muted)
+  }
+
+  ui.separator()
+}
+
 fn shares(edit app: App, users: [Size]) {
-  service = app.plan.services[app.service]
-  names = app.plan.names()
-  columns = [ui.TableColumn { title: "Used by" }, figure_column("Use")]
+  service = app.books.plan.services[app.service]
+  step = app.books.outcome.steps[app.service]
+  summary(service, step)
+
+  names = app.books.plan.names()
+  weights = stepdown.weights(service, app.service, names)
+  whole = weights.sum()
+  columns = [
+    ui.TableColumn { title: "Used by" },
+    ui.TableColumn { title: "", width: :fit },
+    figure_column("Use"),
+    figure_column("Part"),
+    figure_column("Receives"),
+  ]
+
   app.user = ui.table_list("users", columns, users.size, app.user, (row, column) => {
     party = users[row]
+    is_emptied = party < app.service
+    style = Style { dim: is_emptied }
     match column {
-      0 => ui.label(names[party])
-      else => figure(figures.quantity(service.use_by(names[party])))
+      0 => ui.label(names[party], style: style)
+      1 => ui.label(role(party, app.service, app.books.plan.services.size), style: cells.muted)
+      2 => figure(figures.quantity(service.use_by(names[party])), style)
+      3 => figure(if weights[party] == 0 { "-" } else { percentage(weights[party], whole) }, style)
+      else => cells.money(step.shares[party], style)
     }
   })
 }
+
+fn role(party: Size, step: Size, steps: Size) -> Str {
+  if party < step { "already emptied" } else if party < steps { "later pool" } else { "project" }
+}
+
+fn percentage(part: Int, whole: Int) -> Text { "{(100 * F64(part) / F64(whole)).to_fixed(1)}%" }

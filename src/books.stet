@@ -1,0 +1,16 @@
+// A plan and its outcome. The screen is drawn several times for each key, so this works them out
+// once for each change.
+import ./figures { Usd }
+import ./plan { Plan }
+import ./stepdown { Outcome, step_down }
+
+pub type Books { pub readonly plan: Plan, pub readonly outcome: Outcome }
+  // The outcome is never out of date.
+  claim @outcome == step_down(@plan)
+
+pub fn Books.new(take plan: Plan) -> Books {
+  outcome = step_down(plan)
+  Books { plan, outcome }
+}
+
+pub fn Books.costs(self) -> Usd { @plan.services.sum(service => service.cost) }

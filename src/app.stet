@@ -10,15 +10,20 @@ pub table Screen | title: Str {
   steps          | "Use and steps"
 }
 
+// Where the treasurer is: the screen, and the selected row of each list.
+pub data Cursor { screen: Screen = :services, service: Size = 0, project: Size = 0, user: Size = 0 }
+
+// How things were before a change.
+pub data Version { plan: Frozen<Plan>, cursor: Cursor }
+
+// Whatever is large is Frozen, since the whole App is copied for each key.
 pub data App {
-  // Frozen, since the whole App is copied for each key.
   books: Frozen<Books>,
-  screen: Screen = :services,
-  // The selected row of each list.
-  service: Size = 0,
-  project: Size = 0,
-  user: Size = 0,
+  earlier: List<Version> = [],
+  cursor: Cursor = Cursor {},
   form: Form? = none,
+  // What the last key did, if that isn't plain to see.
+  notice: Text = "",
 }
 
 pub fn App.new(take plan: Plan) -> App { App { books: Frozen.of(Books.new(plan)) } }
@@ -27,7 +32,8 @@ pub fn App.new(take plan: Plan) -> App { App { books: Frozen.of(Books.new(plan))
 pub fn App.users(self) -> List<Size> {
   services = @books.plan.services.size
   parties: List<Size> = List.filled_by(services + @books.plan.projects.size, at => at)
-  parties.filter(at => at >= services) + parties.filter(at => at < services and at != @service)
+  parties.filter(at => at >= services)
+    + parties.filter(at => at < services and at != @cursor.service)
 }
 
 // Enters the open form's figures and closes it, or leaves it open with its mistake.
@@ -42,12 +48,51 @@ pub fn App.submit(edit self) {
   @form = none
   @enter(changed)
   match subject {
-    :service(at) => @service = at else @books.plan.services.size - 1
-    :project(at) => @project = at else @books.plan.projects.size - 1
+    :service(at) => @cursor.service = at else @books.plan.services.size - 1
+    :project(at) => @cursor.project = at else @books.plan.projects.size - 1
     // Uses are entered down a column, so this moves on to the next.
-    :use(_, _) => if @user + 1 < @users().size { @user += 1 }
+    :use(_, _) => if @cursor.user + 1 < @users().size { @cursor.user += 1 }
   }
 }
 
-// Every change to the plan goes through here.
-fn App.enter(edit self, take changed: Plan) { @books = Frozen.of(Books.new(changed)) }
+// Empties the selected pool one step earlier (-1) or later (1), if there's such a step.
+pub fn App.move_service(edit self, by: Int) {
+  to = @cursor.service + by
+  if not 0 <= to < @books.plan.services.size { return }
+
+  var plan = @books.plan
+  plan.swap_services(@cursor.service, to)
+  @enter(plan)
+  @cursor.service = to
+}
+
+pub fn App.remove_service(edit self) {
+  var plan = @books.plan
+  @notice = "Removed {plan.services[@cursor.service].name}. Press u to undo."
+  plan.remove_service(@cursor.service)
+  @enter(plan)
+  if @cursor.service == plan.services.size > 0 { @cursor.service -= 1 }
+}
+
+pub fn App.remove_project(edit self) {
+  var plan = @books.plan
+  @notice = "Removed {plan.projects[@cursor.project].name}. Press u to undo."
+  plan.remove_project(@cursor.project)
+  @enter(plan)
+  if @cursor.project == plan.projects.size > 0 { @cursor.project -= 1 }
+}
+
+// Every change to the plan goes through here, so that it can be undone.
+fn App.enter(edit self, take changed: Plan) {
+  if changed == @books.plan { return }
+  @earlier.push(Version { plan: Frozen.of(@books.plan), cursor: @cursor })
+  @books = Frozen.of(Books.new(changed))
+}
+
+// This also goes back to where the change was made, so that it's seen to be undone.
+pub fn App.undo(edit self) {
+  version = @earlier.pop() else return @notice.add("There's nothing to undo.")
+  @books = Frozen.of(Books.new(version.plan.value))
+  @cursor = version.cursor
+  @notice = "Undone."
+}

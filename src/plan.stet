@@ -64,6 +64,19 @@ pub fn Plan.change_service(edit self, at: Size, name: Str, cost: Amount, measure
   service.measure = measure
 }
 
+pub fn Plan.swap_services(edit self, a: Size, b: Size) {
+  require a < @services.size and b < @services.size
+
+  @services.swap(a, b)
+}
+
+pub fn Plan.remove_service(edit self, at: Size) {
+  require at < @services.size
+
+  @forget_user(@services[at].name)
+  @services.remove(at)
+}
+
 pub fn Plan.add_project(edit self, name: Str, cap: Cap?) {
   @check_name(name)
   @projects.push(Project { name, cap })
@@ -75,6 +88,17 @@ pub fn Plan.change_project(edit self, at: Size, name: Str, cap: Cap?) {
   @check_name(name, replaces: @projects[at].name)
   @rename_user(@projects[at].name, name)
   @projects[at] = Project { name, cap }
+}
+
+pub fn Plan.remove_project(edit self, at: Size) {
+  require at < @projects.size
+
+  @forget_user(@projects[at].name)
+  @projects.remove(at)
+}
+
+fn Plan.forget_user(edit self, name: Str) {
+  for edit service in @services { _ = service.users.swap_remove(name) }
 }
 
 fn Plan.rename_user(edit self, from: Str, to: Str) {

@@ -12,16 +12,28 @@ import ./screens/steps
 // This runs again after every key, so change the state only inside a handler, such as
 // `if ui.is_pressed(…)`.
 pub fn show(edit app: App) {
+  // A notice lasts until the next key.
+  ui.intercept_keys(_ => {
+    app.notice.clear()
+    false
+  })
+
   tabs(edit app)
-  match app.screen {
+  match app.cursor.screen {
     :services => services.show(edit app)
     :projects => projects.show(edit app)
     :steps => steps.show(edit app)
   }
 
+  if ui.is_pressed(:char('u'), help: "undo") { app.undo() }
   if ui.is_pressed(:char('q'), help: "quit") { ui.quit() }
   totals(app.books)
-  ui.key_help()
+  if app.notice.is_empty() {
+    ui.key_help()
+  } else {
+    ui.text(app.notice, style: Style { bold: true })
+  }
+
   form_dialog(edit app)
 }
 
@@ -30,9 +42,11 @@ fn tabs(edit app: App) {
     gap: 1,
     () => for at, screen in Screen.all {
       ui.row(() => {
-        style = Style { bold: screen == app.screen, reverse: screen == app.screen }
+        style = Style { bold: screen == app.cursor.screen, reverse: screen == app.cursor.screen }
         ui.label(" {at + 1} {screen.title} ", style: style)
-        if ui.is_pressed(:char(Char(u8('1' + at)))) or ui.is_clicked() { app.screen = screen }
+        if ui.is_pressed(:char(Char(u8('1' + at)))) or ui.is_clicked() {
+          app.cursor.screen = screen
+        }
       })
     },
   )

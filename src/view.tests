@@ -3,6 +3,7 @@ import ./plan { Plan }
 import ./plans { office }
 
 const up = "\x1b[A"
+const down = "\x1b[B"
 const left = "\x1b[D"
 const right = "\x1b[C"
 const escape = "\x1b"
@@ -98,4 +99,63 @@ test "a pool with no users is named wherever its amount would be missed" {
   projects = desk.press("2")
   expect projects.contains("Also uncovered, with no users left: Rent 75.00")
   expect projects.contains("Costs 1,775.00 = allocated 1,450.00 + uncovered 325.00")
+}
+
+test "moving a pool changes the charges, and it stops at either end" {
+  var desk = Desk.new(office())
+  expect desk.press("[]")
+    .contains("1 Legal hours 500.00 0.00 500.00\n2 Payroll staff 1,000.00 200.00")
+  expect desk.press("2").contains("Stars 1,083.34 900.00 900.00 183.34\nGenes 616.66")
+  expect desk.press("1]]]").contains("3 Payroll") and desk.app.earlier.size == 2
+}
+
+test "undo brings back what was removed, with its uses, on the screen where it was" {
+  var desk = Desk.new(office())
+  expect desk.press("2d").contains("Removed Stars. Press u to undo.")
+  expect desk.press("1ddd").contains("no services yet")
+  expect desk.press("uuuu").contains("Stars 1,150.00") and desk.app.books.plan == office()
+  expect desk.press("u").contains("nothing to undo")
+  expect desk.press("1").contains("quit")
+}
+
+test "a new project doesn't inherit the uses of a removed one that had its name" {
+  var desk = Desk.new(office())
+  expect desk.press("2daStars\r").contains("Stars 0.00 none")
+}
+
+// Random keys seldom fill in a form, so some of these do.
+const moves: List<Text> = [
+  "1",
+  "2",
+  "3",
+  "a",
+  "aFees\t12.34\r",
+  "aLab\t5\r",
+  "e",
+  "ex\r",
+  "d",
+  "[",
+  "]",
+  "u",
+  "\r",
+  "7\r",
+  "\t",
+  up,
+  down,
+  left,
+  right,
+  escape,
+]
+
+test "after any keys the totals agree, and undo leads back to the start" (choices: List<u8>) {
+  var desk = Desk.new(office())
+  for choice in choices.first_items(40) {
+    _ = desk.press(moves[choice % moves.size])
+    books = desk.app.books
+    expect books.outcome.allocated() + books.outcome.uncovered() == books.costs()
+  }
+
+  _ = desk.press(escape)
+  _ = desk.press("u".repeat(desk.app.earlier.size))
+  expect desk.app.books.plan == office()
 }

@@ -20,8 +20,10 @@ pub fn show(edit app: App) {
   if ui.is_pressed(:char('a'), help: "add") { app.form = Form.for_project(app.books.plan, none) }
   if app.books.plan.projects.is_empty() { return }
   if ui.is_pressed(:char('e'), help: "edit") {
-    app.form = Form.for_project(app.books.plan, app.project)
+    app.form = Form.for_project(app.books.plan, app.cursor.project)
   }
+
+  if ui.is_pressed(:char('d'), help: "delete") { app.remove_project() }
 }
 
 fn charges(edit app: App) {
@@ -33,17 +35,23 @@ fn charges(edit app: App) {
     figure_column("Uncovered"),
   ]
   projects = app.books.plan.projects
-  app.project = ui.table_list("projects", columns, projects.size, app.project, (row, column) => {
-    project = projects[row]
-    charge = app.books.outcome.charges[row]
-    match column {
-      0 => ui.label(project.name)
-      1 => money(charge.share())
-      2 => if project.cap is some(cap) { money(cap.limit()) } else { cells.figure("none") }
-      3 => money(charge.allocated)
-      else => cells.shortfall(charge.uncovered)
-    }
-  })
+  app.cursor.project = ui.table_list(
+    "projects",
+    columns,
+    projects.size,
+    app.cursor.project,
+    (row, column) => {
+      project = projects[row]
+      charge = app.books.outcome.charges[row]
+      match column {
+        0 => ui.label(project.name)
+        1 => money(charge.share())
+        2 => if project.cap is some(cap) { money(cap.limit()) } else { cells.figure("none") }
+        3 => money(charge.allocated)
+        else => cells.shortfall(charge.uncovered)
+      }
+    },
+  )
 }
 
 // These are the rest of the uncovered total, which no project's row shows.

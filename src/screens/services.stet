@@ -16,8 +16,12 @@ pub fn show(edit app: App) {
   if ui.is_pressed(:char('a'), help: "add") { app.form = Form.for_service(app.books.plan, none) }
   if app.books.plan.services.is_empty() { return }
   if ui.is_pressed(:char('e'), help: "edit") {
-    app.form = Form.for_service(app.books.plan, app.service)
+    app.form = Form.for_service(app.books.plan, app.cursor.service)
   }
+
+  if ui.is_pressed(:char('d'), help: "delete") { app.remove_service() }
+  if ui.is_pressed(:char('['), help: "earlier") { app.move_service(-1) }
+  if ui.is_pressed(:char(']'), help: "later") { app.move_service(1) }
 }
 
 fn pools(edit app: App) {
@@ -31,20 +35,26 @@ fn pools(edit app: App) {
   ]
 
   services = app.books.plan.services
-  app.service = ui.table_list("services", columns, services.size, app.service, (row, column) => {
-    service = services[row]
-    step = app.books.outcome.steps[row]
-    match column {
-      0 => cells.figure("{row + 1}")
-      1 => ui.label(service.name)
-      2 => ui.label(service.measure)
-      3 => money(service.cost)
-      4 => money(step.pool - service.cost)
-      else => if step.stranded > 0 {
-        cells.figure("no users", cells.caution)
-      } else {
-        money(step.pool)
+  app.cursor.service = ui.table_list(
+    "services",
+    columns,
+    services.size,
+    app.cursor.service,
+    (row, column) => {
+      service = services[row]
+      step = app.books.outcome.steps[row]
+      match column {
+        0 => cells.figure("{row + 1}")
+        1 => ui.label(service.name)
+        2 => ui.label(service.measure)
+        3 => money(service.cost)
+        4 => money(step.pool - service.cost)
+        else => if step.stranded > 0 {
+          cells.figure("no users", cells.caution)
+        } else {
+          money(step.pool)
+        }
       }
-    }
-  })
+    },
+  )
 }

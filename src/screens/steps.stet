@@ -17,15 +17,21 @@ pub fn show(edit app: App) {
     })
   }
 
-  title = "Step {app.service + 1} of {steps}: {app.books.plan.services[app.service].name}"
+  title =
+    "Step {app.cursor.service + 1} of {steps}: {app.books.plan.services[app.cursor.service].name}"
   ui.panel(title, height: :fill, () => shares(edit app, users))
 
   if ui.is_pressed(:enter, help: "enter use") or ui.is_pressed(:char('e')) {
-    app.form = Form.for_use(app.books.plan, app.service, users[app.user])
+    app.form = Form.for_use(app.books.plan, app.cursor.service, users[app.cursor.user])
   }
 
-  if ui.is_pressed(:left, help: "earlier step") and app.service > 0 { app.service -= 1 }
-  if ui.is_pressed(:right, help: "later step") and app.service + 1 < steps { app.service += 1 }
+  if ui.is_pressed(:left, help: "earlier step") and app.cursor.service > 0 {
+    app.cursor.service -= 1
+  }
+
+  if ui.is_pressed(:right, help: "later step") and app.cursor.service + 1 < steps {
+    app.cursor.service += 1
+  }
 }
 
 fn summary(service: Service, step: Step) {
@@ -43,12 +49,12 @@ fn summary(service: Service, step: Step) {
 }
 
 fn shares(edit app: App, users: [Size]) {
-  service = app.books.plan.services[app.service]
-  step = app.books.outcome.steps[app.service]
+  service = app.books.plan.services[app.cursor.service]
+  step = app.books.outcome.steps[app.cursor.service]
   summary(service, step)
 
   names = app.books.plan.names()
-  weights = stepdown.weights(service, app.service, names)
+  weights = stepdown.weights(service, app.cursor.service, names)
   whole = weights.sum()
   columns = [
     ui.TableColumn { title: "Used by" },
@@ -58,13 +64,16 @@ fn shares(edit app: App, users: [Size]) {
     figure_column("Receives"),
   ]
 
-  app.user = ui.table_list("users", columns, users.size, app.user, (row, column) => {
+  app.cursor.user = ui.table_list("users", columns, users.size, app.cursor.user, (row, column) => {
     party = users[row]
-    is_emptied = party < app.service
+    is_emptied = party < app.cursor.service
     style = Style { dim: is_emptied }
     match column {
       0 => ui.label(names[party], style: style)
-      1 => ui.label(role(party, app.service, app.books.plan.services.size), style: cells.muted)
+      1 => ui.label(
+        role(party, app.cursor.service, app.books.plan.services.size),
+        style: cells.muted,
+      )
       2 => figure(figures.quantity(service.use_by(names[party])), style)
       3 => figure(if weights[party] == 0 { "-" } else { percentage(weights[party], whole) }, style)
       else => cells.money(step.shares[party], style)

@@ -8,10 +8,18 @@ pub table Screen | title: Str {
   services       | "Services"
   projects       | "Projects"
   steps          | "Use and steps"
+  compare        | "Compare"
 }
 
 // Where the treasurer is: the screen, and the selected row of each list.
-pub data Cursor { screen: Screen = :services, service: Size = 0, project: Size = 0, user: Size = 0 }
+pub data Cursor {
+  screen: Screen = :services,
+  service: Size = 0,
+  project: Size = 0,
+  user: Size = 0,
+  kept_order: Size = 0,
+  compared: Size = 0,
+}
 
 // How things were before a change.
 pub data Version { plan: Frozen<Plan>, cursor: Cursor }
@@ -80,6 +88,24 @@ pub fn App.remove_project(edit self) {
   plan.remove_project(@cursor.project)
   @enter(plan)
   if @cursor.project == plan.projects.size > 0 { @cursor.project -= 1 }
+}
+
+pub fn App.keep_order(edit self) {
+  var plan = @books.plan
+  at = plan.keep_order()
+  @enter(plan)
+  @cursor.kept_order = at
+  @notice = "This is kept order {at + 1}. Move a pool with [ or ] to see what changes."
+}
+
+pub fn App.use_kept_order(edit self) { @enter(@books.plan.in_kept_order(@cursor.kept_order)) }
+
+pub fn App.remove_kept_order(edit self) {
+  var plan = @books.plan
+  @notice = "Removed kept order {@cursor.kept_order + 1}. Press u to undo."
+  plan.remove_kept_order(@cursor.kept_order)
+  @enter(plan)
+  if @cursor.kept_order == plan.kept_orders.size > 0 { @cursor.kept_order -= 1 }
 }
 
 // Every change to the plan goes through here, so that it can be undone.

@@ -4,13 +4,19 @@ import ./figures { Usd }
 import ./plan { Plan }
 import ./stepdown { Outcome, step_down }
 
-pub type Books { pub readonly plan: Plan, pub readonly outcome: Outcome }
+pub type Books {
+  pub readonly plan: Plan,
+  pub readonly outcome: Outcome,
+  // What the same figures come to in each kept order.
+  pub readonly kept_outcomes: List<Outcome>,
+}
   // The outcome is never out of date.
   claim @outcome == step_down(@plan)
 
 pub fn Books.new(take plan: Plan) -> Books {
   outcome = step_down(plan)
-  Books { plan, outcome }
+  kept_outcomes = List.filled_by(plan.kept_orders.size, at => step_down(plan.in_kept_order(at)))
+  Books { plan, outcome, kept_outcomes }
 }
 
 pub fn Books.costs(self) -> Usd { @plan.services.sum(service => service.cost) }

@@ -16,10 +16,15 @@ pub fn Service.use_by(self, name: Str) -> Usage { @users.get(name) else 0 }
 // A project and the grant that pays for it.
 pub data Project { name: Text, cap: Cap? }
 
+// The names of the services, first to last.
+pub type Order = List<Text>
+
 pub type Plan {
   // In the order that their pools are emptied.
   pub readonly services: List<Service> = [],
   pub readonly projects: List<Project> = [],
+  // Other orders to compare with. Each has every service's name once.
+  pub readonly kept_orders: List<Order> = [],
 }
 
 pub type BadName = blank | taken(Text)
@@ -34,9 +39,9 @@ pub fn BadName.message(self) -> Text {
 pub fn Plan.new() -> Plan { Plan {} }
 
 // A *party* is a service or a project. They're numbered in this order, with the services first.
-pub fn Plan.names(self) -> List<Text> {
-  @services.map(service => service.name) + @projects.map(project => project.name)
-}
+pub fn Plan.names(self) -> List<Text> { @order() + @projects.map(project => project.name) }
+
+pub fn Plan.order(self) -> Order { @services.map(service => service.name) }
 
 // Fails unless `name` can be told from every name but the one that it replaces.
 fn Plan.check_name(self, name: Str, replaces: Str? = none) {
@@ -47,17 +52,18 @@ fn Plan.check_name(self, name: Str, replaces: Str? = none) {
   }
 }
 
-// A new service is emptied last.
+// A new service is emptied last, in the kept orders too.
 pub fn Plan.add_service(edit self, name: Str, cost: Amount, measure: Str) {
   @check_name(name)
   @services.push(Service { name, cost, measure })
+  for edit order in @kept_orders { order.push(name) }
 }
 
 pub fn Plan.change_service(edit self, at: Size, name: Str, cost: Amount, measure: Str) {
   require at < @services.size
 
   @check_name(name, replaces: @services[at].name)
-  @rename_user(@services[at].name, name)
+  @rename(@services[at].name, name)
   edit service = @services[at]
   service.name = name
   service.cost = cost
@@ -73,7 +79,7 @@ pub fn Plan.swap_services(edit self, a: Size, b: Size) {
 pub fn Plan.remove_service(edit self, at: Size) {
   require at < @services.size
 
-  @forget_user(@services[at].name)
+  @forget(@services[at].name)
   @services.remove(at)
 }
 
@@ -86,24 +92,29 @@ pub fn Plan.change_project(edit self, at: Size, name: Str, cap: Cap?) {
   require at < @projects.size
 
   @check_name(name, replaces: @projects[at].name)
-  @rename_user(@projects[at].name, name)
+  @rename(@projects[at].name, name)
   @projects[at] = Project { name, cap }
 }
 
 pub fn Plan.remove_project(edit self, at: Size) {
   require at < @projects.size
 
-  @forget_user(@projects[at].name)
+  @forget(@projects[at].name)
   @projects.remove(at)
 }
 
-fn Plan.forget_user(edit self, name: Str) {
+fn Plan.forget(edit self, name: Str) {
   for edit service in @services { _ = service.users.swap_remove(name) }
+  for edit order in @kept_orders { order.retain(other => other != name) }
 }
 
-fn Plan.rename_user(edit self, from: Str, to: Str) {
+fn Plan.rename(edit self, from: Str, to: Str) {
   for edit service in @services {
     if service.users.swap_remove(from) is some(usage) { service.users[to] = usage }
+  }
+
+  for edit order in @kept_orders {
+    if order.find_where(name => name == from) is some(at) { order[at] = to }
   }
 }
 
@@ -113,4 +124,30 @@ pub fn Plan.set_use(edit self, service: Size, party: Size, usage: Usage) {
   name = @names()[party]
   edit users = @services[service].users
   if usage == 0 { _ = users.swap_remove(name) } else { users[name] = usage }
+}
+
+// Keeps the present order, unless it's already kept, and returns its place among the kept orders.
+pub fn Plan.keep_order(edit self) -> Size {
+  order = @order()
+  if @kept_orders.find(order) is some(at) { return at }
+  @kept_orders.push(order)
+  @kept_orders.size - 1
+}
+
+pub fn Plan.remove_kept_order(edit self, at: Size) {
+  require at < @kept_orders.size
+
+  @kept_orders.remove(at)
+}
+
+// The same figures, with the pools in one of the kept orders.
+pub fn Plan.in_kept_order(self, at: Size) -> Plan {
+  require at < @kept_orders.size
+
+  services = @kept_orders[at].map(name => {
+    copy @services.first_where(service => service.name == name)
+      else panic("a kept order names services")
+  })
+
+  Plan { services, projects: @projects, kept_orders: @kept_orders }
 }

@@ -23,9 +23,9 @@ pub data Outcome { steps: List<Step>, charges: List<Charge> }
 
 pub fn Outcome.allocated(self) -> Usd { @charges.sum(charge => charge.allocated) }
 
-pub fn Outcome.uncovered(self) -> Usd {
-  @charges.sum(charge => charge.uncovered) + @steps.sum(step => step.stranded)
-}
+pub fn Outcome.stranded(self) -> Usd { @steps.sum(step => step.stranded) }
+
+pub fn Outcome.uncovered(self) -> Usd { @charges.sum(charge => charge.uncovered) + @stranded() }
 
 // All that these steps passed to one party.
 spec fn received(steps: [Step], party: Int) -> Usd {

@@ -5,6 +5,7 @@ import ./app { App, Screen }
 import ./books { Books }
 import ./figures { dollars }
 import ./screens/cells
+import ./screens/compare
 import ./screens/projects
 import ./screens/services
 import ./screens/steps
@@ -23,6 +24,7 @@ pub fn show(edit app: App) {
     :services => services.show(edit app)
     :projects => projects.show(edit app)
     :steps => steps.show(edit app)
+    :compare => compare.show(edit app)
   }
 
   if ui.is_pressed(:char('u'), help: "undo") { app.undo() }

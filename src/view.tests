@@ -128,6 +128,8 @@ const moves: List<Text> = [
   "1",
   "2",
   "3",
+  "4",
+  "k",
   "a",
   "aFees\t12.34\r",
   "aLab\t5\r",
@@ -158,4 +160,35 @@ test "after any keys the totals agree, and undo leads back to the start" (choice
   _ = desk.press(escape)
   _ = desk.press("u".repeat(desk.app.earlier.size))
   expect desk.app.books.plan == office()
+}
+
+test "an order is kept, compared with another and used again" {
+  var desk = Desk.new(office())
+  expect desk.press("4").contains("None yet")
+  expect desk.press("1kk").contains("Stars 900.00 900.00 same 250.00 250.00")
+  expect desk.press("]").contains("Genes 616.66 550.00 +66.66 0.00 0.00")
+
+  screen = desk.press("k4{up}")
+  expect screen.contains("1 Payroll → Legal → Books 1,450.00 250.00")
+  expect screen.contains("2 Legal → Payroll → Books 1,516.66 183.34")
+  expect screen.contains("(total) 1,516.66 1,450.00 +66.66 183.34 250.00")
+
+  expect desk.press("\r{down}").contains("Genes 550.00 616.66 -66.66")
+  expect desk.app.books.plan.services == office().services
+  expect desk.press("dd").contains("None yet")
+}
+
+test "a kept order is compared on today's figures, with today's services" {
+  var desk = Desk.new(office())
+  _ = desk.press("k]e{clear}Wages\t{clear}2000\raRent\t75\r{up}d")
+  screen = desk.press("4")
+  expect screen.contains("Now: Legal → Wages → Rent")
+  expect screen.contains("1 Wages → Legal → Rent 1,566.67 1,008.33")
+  expect screen.contains("(no users) 0.00 0.00 same 75.00 75.00")
+}
+
+test "the arrows move through a screen's own list, until Tab goes to the outcome" {
+  var desk = Desk.new(office())
+  _ = desk.press("41{down}\t{down}{down}")
+  expect desk.app.cursor.service == 1 and desk.app.cursor.compared == 2
 }

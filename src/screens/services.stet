@@ -3,6 +3,7 @@ import extra/term_ui as ui
 import ../app { App }
 import ../form { Form }
 import ./cells { figure_column, money }
+import ./compare
 
 pub fn show(edit app: App) {
   ui.panel("Pools, in the order that they're emptied", height: :fill, () => {
@@ -13,6 +14,8 @@ pub fn show(edit app: App) {
     }
   })
 
+  compare.outcomes(edit app)
+
   if ui.is_pressed(:char('a'), help: "add") { app.form = Form.for_service(app.books.plan, none) }
   if app.books.plan.services.is_empty() { return }
   if ui.is_pressed(:char('e'), help: "edit") {
@@ -22,6 +25,7 @@ pub fn show(edit app: App) {
   if ui.is_pressed(:char('d'), help: "delete") { app.remove_service() }
   if ui.is_pressed(:char('['), help: "earlier") { app.move_service(-1) }
   if ui.is_pressed(:char(']'), help: "later") { app.move_service(1) }
+  if ui.is_pressed(:char('k'), help: "keep order") { app.keep_order() }
 }
 
 fn pools(edit app: App) {
@@ -34,6 +38,7 @@ fn pools(edit app: App) {
     figure_column("Passed on"),
   ]
 
+  ui.autofocus("services")
   services = app.books.plan.services
   app.cursor.service = ui.table_list(
     "services",

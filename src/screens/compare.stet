@@ -1,0 +1,122 @@
+// The kept orders, and how the present order's outcome differs from one of them.
+import extra/term_ui as ui
+import ../app { App }
+import ../books { Books }
+import ../figures { Usd, dollars }
+import ../stepdown { Charge, Outcome }
+import ./cells { figure, figure_column, money, shortfall }
+
+pub fn show(edit app: App) {
+  ui.text("Now: {app.books.plan.order().join(" → ")}")
+  ui.panel("Kept orders", height: :percent(35), () => {
+    if app.books.plan.kept_orders.is_empty() {
+      ui.text(
+        "None yet. On the Services screen, press k to keep an order, and then move the pools."
+      )
+    } else {
+      kept_orders(edit app)
+    }
+  })
+
+  outcomes(edit app)
+
+  if app.books.plan.kept_orders.is_empty() { return }
+  if ui.is_pressed(:enter, help: "use this order") { app.use_kept_order() }
+  if ui.is_pressed(:char('d'), help: "delete") { app.remove_kept_order() }
+}
+
+fn kept_orders(edit app: App) {
+  columns = [
+    figure_column("#"),
+    ui.TableColumn { title: "Order" },
+    figure_column("Allocated"),
+    figure_column("Uncovered"),
+  ]
+
+  ui.autofocus("orders")
+  orders = app.books.plan.kept_orders
+  selected = app.cursor.kept_order
+  app.cursor.kept_order = ui.table_list("orders", columns, orders.size, selected, (row, column) => {
+    outcome = app.books.kept_outcomes[row]
+    match column {
+      0 => figure("{row + 1}")
+      1 => ui.label(orders[row].join(" → "))
+      2 => money(outcome.allocated())
+      else => shortfall(outcome.uncovered())
+    }
+  })
+}
+
+data Line { name: Str, now: Charge, kept: Charge }
+
+// A line for each project, one for the pools with no users if there are any, and the totals.
+fn lines(books: Books, kept: Outcome) -> List<Line> {
+  now = books.outcome
+  var lines = List<Line>()
+  for at, project in books.plan.projects {
+    lines.push(Line { name: project.name, now: now.charges[at], kept: kept.charges[at] })
+  }
+
+  if now.stranded() > 0 or kept.stranded() > 0 {
+    lines.push(Line { name: "(no users)", now: stranded(now), kept: stranded(kept) })
+  }
+
+  lines.push(Line { name: "(total)", now: total(now), kept: total(kept) })
+  lines
+}
+
+fn stranded(outcome: Outcome) -> Charge { Charge { allocated: 0, uncovered: outcome.stranded() } }
+
+fn total(outcome: Outcome) -> Charge {
+  Charge { allocated: outcome.allocated(), uncovered: outcome.uncovered() }
+}
+
+table Column     | title: Str  | is_comparison: Bool {
+  name           | "Project"   | false
+  allocated      | "Allocated" | false
+  kept_allocated | "in kept"   | true
+  change         | "change"    | true
+  uncovered      | "Uncovered" | false
+  kept_uncovered | "in kept"   | true
+}
+
+// Each project's outcome, beside the selected kept order's if there is one.
+pub fn outcomes(edit app: App) {
+  if app.books.plan.projects.is_empty() { return }
+
+  at = app.cursor.kept_order
+  is_comparing = not app.books.kept_outcomes.is_empty()
+  rows =
+    lines(app.books, if is_comparing { app.books.kept_outcomes[at] } else { app.books.outcome })
+  shown = Column.all.filter(column => is_comparing or not column.is_comparison)
+  columns = shown.map(column => {
+    if column is :name {
+      ui.TableColumn { title: column.title }
+    } else {
+      figure_column(column.title)
+    }
+  })
+
+  title = if is_comparing { "Outcome now, beside kept order {at + 1}" } else { "Outcome" }
+  ui.panel(title, () => {
+    selected = app.cursor.compared
+    app.cursor.compared = ui.table_list("outcomes", columns, rows.size, selected, (row, column) => {
+      cell(rows[row], shown[column])
+    })
+  })
+}
+
+fn cell(line: Line, column: Column) {
+  match column {
+    :name => ui.label(line.name)
+    :allocated => money(line.now.allocated)
+    :kept_allocated => money(line.kept.allocated, cells.muted)
+    :change => figure(difference(line.now.allocated - line.kept.allocated))
+    :uncovered => shortfall(line.now.uncovered)
+    :kept_uncovered => money(line.kept.uncovered, cells.muted)
+  }
+}
+
+fn difference(change: Usd) -> Text {
+  if change == 0 { "same" } else if change > 0 { "+{dollars(change)}" } else { dollars(change) }
+}

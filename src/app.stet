@@ -27,6 +27,9 @@ pub data Version { plan: Frozen<Plan>, cursor: Cursor }
 // Whatever is large is Frozen, since the whole App is copied for each key.
 pub data App {
   books: Frozen<Books>,
+  // This goes up whenever the plan changes.
+  revision: Int = 0,
+  save_problem: Text? = none,
   earlier: List<Version> = [],
   cursor: Cursor = Cursor {},
   form: Form? = none,
@@ -112,13 +115,18 @@ pub fn App.remove_kept_order(edit self) {
 fn App.enter(edit self, take changed: Plan) {
   if changed == @books.plan { return }
   @earlier.push(Version { plan: Frozen.of(@books.plan), cursor: @cursor })
-  @books = Frozen.of(Books.new(changed))
+  @set_plan(changed)
+}
+
+fn App.set_plan(edit self, take plan: Plan) {
+  @books = Frozen.of(Books.new(plan))
+  @revision += 1
 }
 
 // This also goes back to where the change was made, so that it's seen to be undone.
 pub fn App.undo(edit self) {
   version = @earlier.pop() else return @notice.add("There's nothing to undo.")
-  @books = Frozen.of(Books.new(version.plan.value))
+  @set_plan(version.plan.value)
   @cursor = version.cursor
   @notice = "Undone."
 }

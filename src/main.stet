@@ -1,43 +1,82 @@
-// overhead
+// overhead FILE
 //
-// Steps shared office costs down onto sponsored projects.
+// Steps shared office costs down onto sponsored projects. The figures are saved in FILE after each
+// change.
 import cli
 import io
 import screen_io { ScreenIo }
+import system
 import terminal
 import extra/term_ui as ui
 import ./app { App }
-import ./plan { Plan }
+import ./plan { Unreadable }
+import ./plan_file { PlanFile }
 import ./view
 
-// Steps shared office costs down onto sponsored projects.
-data Options is cli.Cli {}
+// Steps shared office costs down onto sponsored projects, and keeps the figures in FILE.
+data Options { file: cli.File }
+
+Options is cli.Cli { file as "FILE" }
 
 // How long the program has to finish after a signal such as SIGTERM.
 const time_to_stop = 5s
+const retry_interval = 5s
 
-// Takes over the terminal, runs the view until it ends, and then puts the terminal back.
-fn run_on_screen(edit app: App) -> ui.Ending {
+type State { app: App, file: PlanFile }
+
+// Work goes on after a save has failed, with a warning, and the save is tried again.
+fn autosave(path: Path, edit state: State) {
+  has_changed = ui.has_changed("revision", "{state.app.revision}")
+  is_retry_due = state.app.save_problem is not none and ui.every("retry", retry_interval)
+  if not has_changed and not is_retry_due { return }
+
+  state.app.save_problem = none
+  state.file.save(path, state.app.books.plan) catch e { state.app.save_problem = describe(e) }
+}
+
+fn describe(failure: io.Error) -> Text {
+  if failure.reason is :changed { "something else has changed the file" } else { "{failure}" }
+}
+
+// Takes over the terminal, runs the view until it ends, and then puts the terminal back. Returns
+// the exit code.
+fn run_on_screen(path: Path, edit state: State) -> u8 {
+  // There are no Alt keys here, and without them a quick key after Esc isn't lost.
+  options = ui.Options { uses_alt: false }
   (ending, received) = terminal.full_screen(time_to_stop, screen => with ScreenIo = screen.io() {
-    ui.run(edit app, (edit draft, edit provider) => with ui.View = edit provider {
-      view.show(edit draft)
+    ui.run(edit state, options, (edit draft, edit provider) => with ui.View = edit provider {
+      view.show(edit draft.app)
+      autosave(path, edit draft)
     })
   })
 
   // If a signal stopped the program, it exits by that signal once main has returned.
   if received is some(signal) { Signals.exit_with_signal(signal) }
-  ending
-}
-
-fn main() -> u8 {
-  _ = cli.read<Options>("overhead") catch e { return cli.report(e) }
-  var app = App.new(Plan.new())
-  ending = run_on_screen(edit app) catch e {
-    return io.report(1, "overhead: can't use the terminal: {e}")
-  }
-
   match ending {
     :quit => 0
     :interrupted => 130  // as a shell reports Ctrl-C
   }
+}
+
+fn report(problem: Str) -> u8 { io.report(1, "overhead: {system.unquoted_line(problem)}") }
+
+fn main() -> u8 {
+  options = cli.read<Options>("overhead") catch e { return cli.report(e) }
+  path = options.file.path()
+  file = PlanFile.open(path) catch e {
+    return match e {
+      io.Error(failure) => report("can't read {failure}")
+      Unreadable(flaw) => report("that file doesn't hold a valid plan: {flaw.reason}")
+    }
+  }
+
+  var state = State { app: App.new(file.saved.value), file }
+  exit_code = run_on_screen(path, edit state) catch e { report("can't use the terminal: {e}") }
+
+  state.file.save(path, state.app.books.plan) catch e {
+    Console.print(state.app.books.plan.to_json())
+    return report("not saved, so the figures are printed above: {describe(e)}")
+  }
+
+  exit_code
 }

@@ -1,9 +1,11 @@
 // These tests run the real main on a fake terminal. Time is simulated, so waiting takes no time.
 import sockets { FakeSignals }
-import system { FakeEnv, FakeLog, FakeStdin, FakeStdout }
+import system { FakeDisk, FakeEnv, FakeLog, FakeStdin, FakeStdout }
 import unix { FakeTerminal }
+import ./plans { office }
 
-with Env = FakeEnv.new(),
+with Env = FakeEnv { vars: Map(), arguments: ["plan.json"] },
+  Fs, Disk = FakeDisk.new(),
   Log = FakeLog.new(),
   Signals = FakeSignals.new(),
   Stdin = FakeStdin { input: [], stays_open: true },
@@ -24,14 +26,40 @@ test "Ctrl-C isn't a success" {
   expect main() == 130
 }
 
-test "the terminal is put back after SIGTERM" {
+test "the terminal is put back after SIGTERM, and the work is kept" {
   run_as_written()  // If the signal were lost, the program would rightly keep running.
-  Signals.after(1s, :term)
+  Stdin.after(1s, "aPayroll\t900\r")
+  Signals.after(2s, :term)
   _ = main()
   expect Terminal.mode is :normal and Signals.exit_signal == :term
+  expect PlanFile.open("plan.json").saved.order() == ["Payroll"]
 }
 
 test "it says so if there's no terminal" {
   Terminal.attached = false
   expect main() == 1 and Log.lines.any(line => line.contains("can't use the terminal"))
+}
+
+test "a file that isn't a plan is left alone" {
+  run_as_written()
+  Fs.files["plan.json"] = copy "shopping list".bytes
+  expect main() == 1 and Fs.files["plan.json"] == "shopping list"
+  expect Log.lines.any(line => line.contains("doesn't hold a valid plan"))
+}
+
+test "a change that's typed just before q is saved" {
+  run_as_written()
+  Fs.files["plan.json"] = office().to_json().into_bytes()
+  Stdin.after(1s, "]q")
+  expect main() == 0
+  expect PlanFile.open("plan.json").saved.order() == ["Legal", "Payroll", "Books"]
+}
+
+test "figures that can't be saved are printed at the end" {
+  run_as_written()
+  Fs.free_bytes = 0
+  Stdin.after(1s, "aPayroll\t900\r")
+  Stdin.after(2s, "q")
+  expect main() == 1
+  expect Stdout.out.contains("Not saved") and Stdout.out.contains(`"cost": 900.00`)
 }

@@ -1,4 +1,5 @@
 // Everything that the treasurer enters. The charges are worked out from it, and are never stored.
+import json { Json }
 import unicode
 import ./figures { Amount, Cap, Usage }
 
@@ -150,4 +151,50 @@ pub fn Plan.in_kept_order(self, at: Size) -> Plan {
   })
 
   Plan { services, projects: @projects, kept_orders: @kept_orders }
+}
+
+// The file's layout. It may have been edited by hand, so it only becomes a Plan once it's checked.
+data Saved { services: List<Service>, projects: List<Project>, kept_orders: List<Order> = [] }
+Saved is Json { is_saved = true }
+
+pub data Unreadable { reason: Text }
+
+pub fn Plan.to_json(self) -> Text {
+  saved = Saved { services: @services, projects: @projects, kept_orders: @kept_orders }
+  json.pretty(json.encode(saved)) + "\n"
+}
+
+pub fn Plan.from_json(bytes: [u8]) -> Plan fails Unreadable {
+  Saved { services, projects, kept_orders } = json.decode_saved<Saved>(bytes) catch e {
+    fail Unreadable { reason: "{e}" }
+  }
+
+  plan = Plan { services, projects, kept_orders }
+  if plan.flaw() is some(reason) { fail Unreadable { reason } }
+  plan
+}
+
+// Looks for anything that Plan's methods would never have let in.
+fn Plan.flaw(self) -> Text? {
+  names = Set.of(@names())
+  var keys = Set<Text>()
+  for name in @names() {
+    key = unicode.name_key(name)
+    if key.is_empty() { return "a name is blank" }
+    if not keys.add(key) { return "the name {name} is used twice" }
+  }
+
+  for service in @services {
+    for user, _ in service.users {
+      if user == service.name { return "{user} is listed as its own user" }
+      if not names.has(user) { return "{service.name} has an unknown user, {user}" }
+    }
+  }
+
+  services = @order().sorted()
+  if @kept_orders.any(order => order.sorted() != services) {
+    return "a kept order doesn't have each service once"
+  }
+
+  none
 }

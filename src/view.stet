@@ -30,6 +30,7 @@ pub fn show(edit app: App) {
   if ui.is_pressed(:char('u'), help: "undo") { app.undo() }
   if ui.is_pressed(:char('q'), help: "quit") { ui.quit() }
   totals(app.books)
+  if app.save_problem is some(problem) { ui.text("Not saved: {problem}", style: cells.alarm) }
   if app.notice.is_empty() {
     ui.key_help()
   } else {

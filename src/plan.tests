@@ -1,0 +1,29 @@
+import ./plans { Sketch, office }
+
+test "a plan is the same after it's saved and read back" (sketch: Sketch) {
+  var plan = sketch.plan()
+  _ = plan.keep_order()
+  expect Plan.from_json(plan.to_json()) == plan
+}
+
+// Why the office's file is refused, once the first `from` in it is changed to `to`.
+fn refusal(from: Str, to: Str) -> Text {
+  var plan = office()
+  _ = plan.keep_order()
+  (before, some(after)) = plan.to_json().cut_text(from) else panic("the file doesn't have {from}")
+  _ = Plan.from_json("{before}{to}{after}") catch e { return e.reason }
+  "accepted"
+}
+
+test "a file that was edited into something else is refused" {
+  expect refusal(`"name": "Genes"`, `"name": "STARS"`) == "the name STARS is used twice"
+  expect refusal(`"name": "Genes"`, `"name": " "`) == "a name is blank"
+  expect refusal(`"Stars": 5`, `"Stras": 5`) == "Payroll has an unknown user, Stras"
+  expect refusal(`"Stars": 5`, `"Payroll": 5`) == "Payroll is listed as its own user"
+  expect refusal("\"Payroll\",\n      \"Legal\"", `"Legal", "Legal"`).contains("a kept order")
+  expect refusal(`"Stars": 5`, each(`"Stars": -5`, `"Stars": 1, "Stars": 5`)).contains("users")
+  expect refusal("1000.00", each("-1", "0.001", "1e12")).contains("cost")
+
+  // Skipping a field that it didn't know would lift this cap.
+  expect refusal(`"cap"`, `"Cap"`).contains("isn't known")
+}

@@ -1,0 +1,67 @@
+// These tests run whole copies of the program on a simulated machine.
+import extra/tui
+import server/scenarios { HostProcess, becomes_true, read_file, start_command }
+import ./main
+
+fn start() -> HostProcess {
+  program = start_command("plan.json", has_terminal: true)
+  press(program, "", "Costs")
+  program
+}
+
+fn screen(program: HostProcess) -> Text {
+  var pane = tui.Pane.new(80, 24, 0)
+  _ = pane.push(program.terminal_output().bytes)
+  pane.frame(0).text()
+}
+
+// Types the keys, and waits for the screen to show the text.
+fn press(program: HostProcess, keys: Str, expected: Str) {
+  program.type_text(keys)
+  expect becomes_true(1s, () => screen(program).contains(expected))
+}
+
+fn is_saved(text: Str) -> Bool { read_file("plan.json")?.contains(text) else false }
+
+test "what the screen has shown survives a power cut" with scenarios {
+  scenarios.run(main.main, autostart: false, () => {
+    press(start(), "aPayroll\t900\r", "Costs 900.00")
+    scenarios.power_loss()
+    press(start(), "", "Costs 900.00")
+  })
+}
+
+test "of two copies that change one file, the later is told and overwrites nothing" with scenarios {
+  scenarios.run(main.main, autostart: false, () => {
+    copies = [start(), start()]
+    copies[0].type_text("aPayroll\t900\r")
+    copies[1].type_text("aLegal\t500\r")
+    expect becomes_true(1s, () => copies.any(each => screen(each).contains("Not saved")))
+    for program in copies { program.type_text("q") }
+
+    codes = copies.map(program => program.wait_for_exit(1s))
+    expect codes == if is_saved("Payroll") { [0, 1] } else { [1, 0] }
+    expect is_saved("Payroll") != is_saved("Legal")
+  })
+}
+
+test "a save that failed is tried again" with scenarios {
+  scenarios.run(main.main, autostart: false, () => {
+    program = start()
+    scenarios.set_disk_fault(each(:full, :error))
+    press(program, "aPayroll\t900\r", "Not saved")
+    scenarios.set_disk_fault(:ok)
+    expect becomes_true(6s, () => is_saved("Payroll") and not screen(program).contains("Not saved"))
+  })
+}
+
+test "a save that fails at any point isn't taken for someone else's change" with scenarios {
+  scenarios.run(main.main, autostart: false, () => {
+    program = start()
+    scenarios.set_disk_fault(:error_after(each(0..12)), optional: true)
+    press(program, "aPayroll\t900\r", "Costs 900.00")
+    scenarios.set_disk_fault(:ok)
+    press(program, "aLegal\t500\r", "Costs 1,400.00")
+    expect is_saved("Payroll") and is_saved("Legal")
+  })
+}

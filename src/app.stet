@@ -3,6 +3,7 @@
 import ./books { Books }
 import ./form { Form }
 import ./plan { Plan }
+import ./route_tree { RouteTree }
 
 pub table Screen | title: Str {
   services       | "Services"
@@ -33,11 +34,18 @@ pub data App {
   earlier: List<Version> = [],
   cursor: Cursor = Cursor {},
   form: Form? = none,
+  // The trace of the selected project, while it takes the place of the Projects screen.
+  tracing: Tracing? = none,
   // What the last key did, if that isn't plain to see.
   notice: Text = "",
 }
 
 pub fn App.new(take plan: Plan) -> App { App { books: Frozen.of(Books.new(plan)) } }
+
+pub fn App.go_to(edit self, screen: Screen) {
+  @cursor.screen = screen
+  @tracing = none
+}
 
 // The parties that could use the selected service: the projects, and then the other services.
 pub fn App.users(self) -> List<Size> {
@@ -121,6 +129,7 @@ fn App.enter(edit self, take changed: Plan) {
 fn App.set_plan(edit self, take plan: Plan) {
   @books = Frozen.of(Books.new(plan))
   @revision += 1
+  @tracing = none
 }
 
 // This also goes back to where the change was made, so that it's seen to be undone.
@@ -129,4 +138,29 @@ pub fn App.undo(edit self) {
   @set_plan(version.plan.value)
   @cursor = version.cursor
   @notice = "Undone."
+}
+
+// A trace, and the selected row of each of its lists.
+pub data Tracing { tree: RouteTree, row: Size = 0, origin: Size = 0 }
+
+pub fn App.trace_project(edit self) {
+  @tracing = Tracing { tree: RouteTree.new(@books, @cursor.project) }
+}
+
+pub fn Tracing.toggle(edit self) {
+  match @tree.rows[@row].kind {
+    :closed => @tree.open(@row)
+    :open => @tree.close(@row)
+    :source | :own_cost => {}
+  }
+}
+
+// Opens the selected stop, or moves into it if it's open.
+pub fn Tracing.go_deeper(edit self) {
+  if @tree.rows[@row].kind is :open { @row += 1 } else { @toggle() }
+}
+
+// Closes the selected stop, or moves out to the one that it's part of.
+pub fn Tracing.go_back(edit self) {
+  if @tree.rows[@row].kind is :open { @toggle() } else { @row = @tree.parent(@row) else @row }
 }

@@ -7,6 +7,7 @@ import ./figures { dollars }
 import ./screens/cells
 import ./screens/compare
 import ./screens/projects
+import ./screens/routes
 import ./screens/services
 import ./screens/steps
 
@@ -22,6 +23,7 @@ pub fn show(edit app: App) {
   tabs(edit app)
   match app.cursor.screen {
     :services => services.show(edit app)
+    :projects if app.tracing is not none => routes.show(edit app)
     :projects => projects.show(edit app)
     :steps => steps.show(edit app)
     :compare => compare.show(edit app)
@@ -31,11 +33,7 @@ pub fn show(edit app: App) {
   if ui.is_pressed(:char('q'), help: "quit") { ui.quit() }
   totals(app.books)
   if app.save_problem is some(problem) { ui.text("Not saved: {problem}", style: cells.alarm) }
-  if app.notice.is_empty() {
-    ui.key_help()
-  } else {
-    ui.text(app.notice, style: Style { bold: true })
-  }
+  if app.notice.is_empty() { ui.key_help() } else { ui.text(app.notice, style: cells.strong) }
 
   form_dialog(edit app)
 }
@@ -47,9 +45,7 @@ fn tabs(edit app: App) {
       ui.row(() => {
         style = Style { bold: screen == app.cursor.screen, reverse: screen == app.cursor.screen }
         ui.label(" {at + 1} {screen.title} ", style: style)
-        if ui.is_pressed(:char(Char(u8('1' + at)))) or ui.is_clicked() {
-          app.cursor.screen = screen
-        }
+        if ui.is_pressed(:char(Char(u8('1' + at)))) or ui.is_clicked() { app.go_to(screen) }
       })
     },
   )

@@ -192,3 +192,37 @@ test "the arrows move through a screen's own list, until Tab goes to the outcome
   _ = desk.press("41{down}\t{down}{down}")
   expect desk.app.cursor.service == 1 and desk.app.cursor.compared == 2
 }
+
+test "a charge is traced back a stop at a time" {
+  var desk = Desk.new(office())
+  screen = desk.press("2{down}\r")
+  expect screen.contains("Genes (no cap)\nShare 550.00 = allocated 550.00 + uncovered 0.00")
+  expect screen.contains("▸ Books 1 of 2 entries 250.00 0.00\n· Payroll 3 of 10 staff 300.00 0.00")
+  expect screen.contains("Payroll 366.66 0.00\nLegal 83.34 0.00\nBooks 100.00 0.00")
+
+  expect desk.press("{right}{right}{down}\r").contains("""
+    ▾ Books 1 of 2 entries 250.00 0.00
+    · its own cost 100.00 0.00
+    ▾ Legal 10 of 30 hours 100.00 0.00
+    · its own cost 83.34 0.00
+    · Payroll 1 of 10 staff 16.66 0.00
+    · Payroll 1 of 10 staff 50.00 0.00
+    · Payroll 3 of 10 staff 300.00 0.00
+    """)
+
+  expect desk.press("{left}{left}{left}") == screen
+  expect desk.press(escape).contains("Genes 550.00 none")
+}
+
+test "a trace shows what the cap leaves uncovered, and closes when the figures change" {
+  var desk = Desk.new(office())
+  expect desk.press("2e\t{clear}575\r\r").contains("· Payroll 5 of 10 staff 250.00 250.00")
+  expect desk.press("u").contains("Stars 1,150.00 900.00")
+  expect desk.press("aIdle\r\r{right}\r").contains("No pool passes anything to it.")
+}
+
+test "each screen can be drawn at any size" (columns: u8, rows: u8) {
+  var desk = Desk.new(office())
+  desk.session.resize((Int(columns), Int(rows)))
+  for keys in ["k", "2", "\r\r", "3", "4", "1a"] { _ = desk.press(keys) }
+}

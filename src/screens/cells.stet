@@ -4,6 +4,7 @@ import extra/tui { Style }
 import ../figures { Usd, dollars }
 
 pub const muted = Style { dim: true }
+pub const strong = Style { bold: true }
 pub const caution = Style { color: :yellow }
 pub const alarm = Style { color: :red, bold: true }
 

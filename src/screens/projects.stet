@@ -24,6 +24,7 @@ pub fn show(edit app: App) {
   }
 
   if ui.is_pressed(:char('d'), help: "delete") { app.remove_project() }
+  if ui.is_pressed(:enter, help: "trace") { app.trace_project() }
 }
 
 fn charges(edit app: App) {

@@ -1,0 +1,94 @@
+// One project's charge as a tree of the pools that it passed through, opened a stop at a time.
+import ./books { Books }
+import ./parcels { Flows, Parcel }
+import ./stepdown { Charge }
+
+// Money that `pool` passed to the party `to`, and that ended up in the project's share.
+pub data Stop { pool: Size, to: Size, allocated: Parcel, uncovered: Parcel }
+
+pub fn Stop.charge(self) -> Charge {
+  Charge { allocated: @allocated.amount(), uncovered: @uncovered.amount() }
+}
+
+// The part that was the pool's own cost.
+pub fn Stop.own_cost(self) -> Charge { begun_at(@allocated, @uncovered, @pool) }
+
+fn begun_at(allocated: Parcel, uncovered: Parcel, service: Size) -> Charge {
+  Charge { allocated: allocated.begun_at(service), uncovered: uncovered.begun_at(service) }
+}
+
+// A `source` is a stop with nothing behind it but its own cost. An `own_cost` is that part of the
+// open stop above it.
+pub type Kind = closed | open | source | own_cost
+
+pub data Row { depth: Size, kind: Kind, stop: Stop }
+
+pub fn Row.charge(self) -> Charge {
+  if @kind is :own_cost { @stop.own_cost() } else { @stop.charge() }
+}
+
+pub type RouteTree {
+  flows: Frozen<Flows>,
+  // How much of the charge began as each service's own cost.
+  pub readonly origins: List<Charge>,
+  // Each open row is followed by its parts, which are one level deeper.
+  pub readonly rows: List<Frozen<Row>>,
+}
+
+pub fn RouteTree.new(books: Frozen<Books>, project: Size) -> RouteTree {
+  flows = Frozen.of(Flows.new(books))
+  (allocated, uncovered) = flows.charge(project)
+  origins = List.filled_by(books.plan.services.size, at => begun_at(allocated, uncovered, at))
+  rows = stops_before(flows, allocated, uncovered, 0)
+  RouteTree { flows, origins, rows }
+}
+
+// A row for each pool that these parcels came straight from, the latest first.
+fn stops_before(
+  flows: Flows,
+  allocated: Parcel,
+  uncovered: Parcel,
+  depth: Size,
+) -> List<Frozen<Row>> {
+  paid = flows.sources(allocated)
+  unpaid = flows.sources(uncovered)
+  var rows = List<Frozen<Row>>()
+  for pool in reverse 0..paid.size {
+    stop = Stop { pool, to: allocated.holder, allocated: paid[pool], uncovered: unpaid[pool] }
+    if stop.charge().share() == 0 { continue }
+    kind: Kind = if stop.own_cost() == stop.charge() { :source } else { :closed }
+    rows.push(Frozen.of(Row { depth, kind, stop }))
+  }
+
+  rows
+}
+
+pub fn RouteTree.open(edit self, at: Size) {
+  require at < @rows.size and @rows[at].kind is :closed
+
+  Row { depth, stop, .. } = @rows[at].value
+  var parts = stops_before(@flows, stop.allocated, stop.uncovered, depth + 1)
+  if stop.own_cost().share() > 0 {
+    parts.insert(0, Frozen.of(Row { depth: depth + 1, kind: :own_cost, stop }))
+  }
+
+  @rows[at].edit_value(row => row.kind = :open)
+  below = @rows.split_off(at + 1)
+  @rows.append(parts + below)
+}
+
+pub fn RouteTree.close(edit self, at: Size) {
+  require at < @rows.size and @rows[at].kind is :open
+
+  var end = at + 1
+  while end < @rows.size and @rows[end].depth > @rows[at].depth { end += 1 }
+  @rows.remove_range(at + 1, end)
+  @rows[at].edit_value(row => row.kind = :closed)
+}
+
+// The open row that this one is a part of.
+pub fn RouteTree.parent(self, at: Size) -> Size? {
+  require at < @rows.size
+
+  @rows[..at].find_last_where(row => row.depth < @rows[at].depth)
+}

@@ -1,5 +1,11 @@
 import ./plans { Sketch, office }
 
+const sample: [u8] = embed "../sample.json"
+
+test "the sample is a valid plan" {
+  expect Plan.from_json(sample).order() == ["Payroll", "Legal", "Bookkeeping"]
+}
+
 test "a plan is the same after it's saved and read back" (sketch: Sketch) {
   var plan = sketch.plan()
   _ = plan.keep_order()

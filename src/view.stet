@@ -67,7 +67,7 @@ fn totals(books: Books) {
 fn form_dialog(edit app: App) {
   edit form = app.form else return
   var is_submitted = false, is_canceled = false
-  ui.dialog("form", form.title, width: :fixed(64), () => {
+  ui.dialog("form", form.title, width: :fixed(78), () => {
     for edit field in form.fields {
       ui.row(() => {
         ui.label(field.label, width: :fixed(9))

@@ -21,7 +21,7 @@ pub fn show(edit app: App) {
     "Step {app.cursor.service + 1} of {steps}: {app.books.plan.services[app.cursor.service].name}"
   ui.panel(title, height: :fill, () => shares(edit app, users))
 
-  if ui.is_pressed(:enter, help: "enter use") or ui.is_pressed(:char('e')) {
+  if ui.is_pressed(:enter, help: "change the use") or ui.is_pressed(:char('e')) {
     app.form = Form.for_use(app.books.plan, app.cursor.service, users[app.cursor.user])
   }
 

@@ -1,39 +1,82 @@
 // Types into the built program, PROGRAM, on a terminal of its own, and checks what it draws.
 //
-// Keep this to starting, a key or two and quitting. Test whole screens with a ui.Session.
+// Keep this to what only the built program shows. Test whole screens with a ui.Session.
 import exec
+import io
 import net
 import settings
 import tasks
 import extra/tui
 
+const columns = 160
+const rows = 40
+
+// Keys to type, and the text that the screen should then show.
+data Turn { keys: Str, shows: Str }
+
 // Plays the program's output on `screen`, which is a terminal emulator, until that shows `text`.
 fn wait_for(terminal: net.Conn, edit screen: tui.Pane, text: Str) {
   while not screen.frame(0).text().contains(text) {
-    output = tasks.limit_waits(10s, () => terminal.next()) catch _ { none }
+    output = tasks.limit_waits(30s, () => terminal.next()) catch _ { none }
     _ = screen.push(output else panic("it didn't show {text}, but {screen.frame(0).text()}"))
   }
 }
 
-fn main() {
+// Runs the program on plan.json, takes each turn, and quits.
+fn play(turns: [Turn]) {
   program = settings.program("PROGRAM") else panic("PROGRAM isn't set")
   options = exec.Start {
     input: :terminal,
     output: :terminal,
-    rows: 24,
-    columns: 80,
+    rows,
+    columns,
     input_permit: exec.any_input(),
   }
 
   :started(child) = exec.start("{program} plan.json", options) else panic("it didn't start")
   terminal = Exec.stream(child, :input) else panic("it has no terminal")
-  var screen = tui.Pane.new(80, 24, 0)
-  wait_for(terminal, edit screen, "no services yet")
-  terminal.add("aPayroll\t48000\tstaff\r".bytes)
-  wait_for(terminal, edit screen, "48,000.00")
+  var screen = tui.Pane.new(columns, rows, 0)
+  wait_for(terminal, edit screen, "Costs")
+  for turn in turns {
+    terminal.add(turn.keys.bytes)
+    wait_for(terminal, edit screen, turn.shows)
+  }
+
   terminal.add("q".bytes)
 
   // Read to the end, since it can't end while the terminal's buffer is full.
-  while tasks.limit_waits(10s, () => terminal.next()) is not none {}
+  while tasks.limit_waits(30s, () => terminal.next()) is not none {}
   if not exec.wait_for_end(child) is :exited(0) { panic("it didn't end cleanly") }
+}
+
+// 100 services and 1,000 projects, where everyone uses everything, and every figure is at its
+// limit. That's 2^99 routes to each project.
+fn large_plan() -> Text {
+  services = List.filled_by(100, at => "s{at}")
+  projects = List.filled_by(1000, at => "p{at}")
+  service_entries = services.map(name => {
+    users =
+      (services + projects).filter(user => user != name).map(user => "\"{user}\":999999999.9999")
+    "\{\"name\":\"{name}\",\"cost\":999999999999.99,\"measure\":\"\",\"users\":\{{users.join(",")}}}"
+  })
+
+  project_entries = projects.map(name => "\{\"name\":\"{name}\",\"cap\":\{\"amount\":1000000}}")
+  "\{\"services\":[{service_entries.join(",")}],\"projects\":[{project_entries.join(",")}]}"
+}
+
+fn main() {
+  play([Turn { keys: "aPayroll\t48000\tstaff\r", shows: "Costs 48,000.00" }])
+  play([Turn { keys: "", shows: "Costs 48,000.00" }])
+
+  io.save("plan.json", large_plan())
+  totals =
+    "Costs 99,999,999,999,999.00 = allocated 1,000,000,000.00 + uncovered 99,998,999,999,999.00"
+  play([
+    Turn { keys: "", shows: totals },
+    Turn { keys: "k]4", shows: "Now: s1 → s0 → s2" },
+    Turn { keys: "3\r\x151\r", shows: "0.0%" },
+    Turn { keys: "2\r\r", shows: "its own cost" },
+    Turn { keys: "u", shows: "Undone" },
+    Turn { keys: "", shows: totals },
+  ])
 }

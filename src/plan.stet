@@ -40,7 +40,13 @@ pub fn BadName.message(self) -> Text {
 pub fn Plan.new() -> Plan { Plan {} }
 
 // A *party* is a service or a project. They're numbered in this order, with the services first.
-pub fn Plan.names(self) -> List<Text> { @order() + @projects.map(project => project.name) }
+pub fn Plan.names(self) -> List<Text> {
+  claim result.size == @services.size + @projects.size
+  claim every at, service in @services { result[at] == service.name }
+  claim every at, project in @projects { result[@services.size + at] == project.name }
+
+  @order() + @projects.map(project => project.name)
+}
 
 pub fn Plan.order(self) -> Order { @services.map(service => service.name) }
 

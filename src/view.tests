@@ -149,12 +149,15 @@ const moves: List<Text> = [
   escape,
 ]
 
-test "after any keys the totals agree, and undo leads back to the start" (choices: List<u8>) {
+test "after any keys the totals agree, the plan reads back, and undo restores it" (
+  choices: List<u8>,
+) {
   var desk = Desk.new(office())
   for choice in choices.first_items(40) {
     _ = desk.press(moves[choice % moves.size])
     books = desk.app.books
     expect books.outcome.allocated() + books.outcome.uncovered() == books.costs()
+    expect Plan.from_json(books.plan.to_json()) == books.plan
   }
 
   _ = desk.press(escape)

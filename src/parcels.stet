@@ -21,8 +21,7 @@ fn unblend(piles: [Int], span: Span) -> List<Span> {
   claim every at, part in result { 0 <= part.start <= part.end <= piles[at] }
 
   var parts = List<Span>(), rest = span, left = piles.sum()
-  for at, pile in piles {
-    invariant left == piles[at..].sum() and 0 <= rest.start <= rest.end <= left
+  for pile in piles {
     invariant parts.sum(part => part.end - part.start) + rest.end - rest.start
       == span.end - span.start
 

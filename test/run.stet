@@ -54,9 +54,9 @@ fn play(turns: [Turn]) {
 fn large_plan() -> Text {
   services = List.filled_by(100, at => "s{at}")
   projects = List.filled_by(1000, at => "p{at}")
+  names = services + projects
   service_entries = services.map(name => {
-    users =
-      (services + projects).filter(user => user != name).map(user => "\"{user}\":999999999.9999")
+    users = names.filter(user => user != name).map(user => "\"{user}\":999999999.9999")
     "\{\"name\":\"{name}\",\"cost\":999999999999.99,\"measure\":\"\",\"users\":\{{users.join(",")}}}"
   })
 

@@ -18,3 +18,21 @@
 5. I pay for a service in proportion to my use of it, to within a cent, and nothing if I don't use it.
 6. A trace accounts for every cent of my charge, and never shows a cent that someone else paid.
 7. The figures that I entered are never lost or overwritten without my being told.
+
+## Other rules
+- Use by a service whose pool is already empty doesn't count, and the pool is split among the rest.
+- Shares are rounded down, and the odd cents go to those that lost the most. In a tie they go to the
+  services in their order, and then to the projects in the order that they were added.
+- A trace's rows always add up exactly, so one may be a few cents from what a calculator gives.
+- A trace leaves out a route that carries less than a cent.
+- Costs and caps run from 0 to 999,999,999,999.99, rates to 999.99%, and uses to 999,999,999.9999. A
+  figure with more places is refused, not rounded. There are no negative costs.
+- A blank cap means no cap, and a cap of 0 means that the grant pays nothing.
+- No two services or projects have the same name, even in different case.
+- A new service is emptied last, in the kept orders too. Deleting one also deletes its uses.
+- A kept order holds only the order, so it's always compared on today's figures.
+- Undo goes back as far as the start of the run.
+- A file that isn't a valid plan is left alone, and the program exits with 1.
+- If a save fails, the screen says so and the save is tried every 5 seconds. If something else has
+  changed the file, it's never overwritten. Figures that are still unsaved at the end are printed, and
+  the program exits with 1.

@@ -1,3 +1,71 @@
 # Overhead Passed Down the Line
 
-A full-screen terminal program that steps shared office costs down onto sponsored projects.
+A full-screen terminal program that steps shared office costs down onto sponsored projects. It empties
+one service's cost pool at a time into the remaining services and the projects, in proportion to their
+use. Then it shows where each dollar came from, and what capped grants leave uncovered.
+
+## Running it
+
+    stet build
+    cp sample.json tmp/try.json
+    tmp/main tmp/try.json
+
+Each change is saved in that file at once. To start from nothing, name a file that doesn't exist yet.
+A terminal of 80 by 24 is enough for amounts into the millions.
+
+| Key | Screen | What you do there |
+|-|-|-|
+| `1` | Services | `a` adds a service and its cost, `e` edits and `d` deletes. `[` and `]` empty its pool earlier or later, and `k` keeps this order to compare with. |
+| `2` | Projects | `a` adds a project and its cap, such as `5,000` or `10% of 80,000`. `e` edits and `d` deletes. Enter traces its charge. |
+| `3` | Use and steps | Left and Right go through the steps. Enter sets how much the selected project or service uses that step's service. |
+| `4` | Compare | Up and Down choose a kept order to set beside the present one. Enter goes back to it, and `d` deletes it. |
+
+Up and Down select a row, Tab moves between two lists, `u` undoes a change and `q` quits.
+
+With the sample, press `k` and then `]` twice: emptying Payroll last brings the uncovered total down from
+14,350.77 to 9,851.33, and charges StarFit 5,297.12 more. To see why, press `2` and Enter. Right opens a
+stop, Left closes it, and Esc goes back.
+
+    ▾ Payroll             6 of 14 staff          27,115.38
+      · its own cost                             20,571.43
+      ▸ Bookkeeping       520 of 2,100 entries    3,415.38
+      · Legal             45 of 225 hours         3,128.57
+    ▸ Bookkeeping         410 of 2,100 entries    6,283.41
+    · Legal               20 of 225 hours         3,244.45
+
+## What's proved
+
+For every plan, in any order:
+
+- The allocated and uncovered amounts add up to the original costs, to the cent.
+- No step passes anything to its own pool or to one that was emptied earlier.
+- Each share of a pool is within a cent of its exact proportion, and whoever doesn't use a service
+  gets none of that pool. A pool is left unshared only if nobody that's left uses it.
+- No grant is charged beyond its cap, and nothing of its share is uncovered until it reaches that cap.
+- A project's allocated and uncovered amounts add up to just what the pools passed to it, and the other
+  grants' caps make no difference to either.
+- The outcome that's held for the present order is never out of date.
+
+Overflow is checked at run time, and would take thousands of services at the largest cost.
+
+## What's only tested
+
+- Tracing. Dividing an amount among its sources is proved to lose no cent, and to take no more from a
+  source than it has. That all the routes together account for each cent of each cost once is tested.
+- Who gets an odd cent, against a slow model.
+- Reading what's typed, editing the plan, kept orders, undo, and all that's drawn on the screen.
+- Saving, including a power cut, a failing disk and two copies of the program on one file.
+- The built program, on 100 services and 1,000 projects with costs and uses at their limits.
+
+## The code
+
+| In src/ | What it has |
+|-|-|
+| figures, plan | What the treasurer enters |
+| stepdown, books | The step-down method and its rules, and a plan with its outcomes |
+| parcels, route_tree | Following a charge back |
+| app, form | The state of the interface, and its forms |
+| view, screens/ | The screens and their keys |
+| main, plan_file | Starting, loading and saving |
+
+NOTES.md has the open questions, and the smaller rules.

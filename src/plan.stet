@@ -24,8 +24,37 @@ pub type Plan {
   // In the order that their pools are emptied.
   pub readonly services: List<Service> = [],
   pub readonly projects: List<Project> = [],
-  // Other orders to compare with. Each has every service's name once.
+  // Other orders to compare with.
   pub readonly kept_orders: List<Order> = [],
+}
+  claim have_distinct_names(@services, @projects)
+  claim are_users_known(@services, @projects)
+  claim every order in @kept_orders { has_each_once(order, @services) }
+
+// No two services or projects have the same name, even in different case.
+spec fn have_distinct_names(services: [Service], projects: [Project]) -> Bool {
+  services.all_distinct(service => unicode.name_key(service.name))
+    and projects.all_distinct(project => unicode.name_key(project.name))
+    and every service in services {
+      every project in projects { are_distinct(service.name, project.name) }
+    }
+}
+
+spec fn are_distinct(a: Str, b: Str) -> Bool { unicode.name_key(a) != unicode.name_key(b) }
+
+// Every user of a service is a project or another service, so no use is passed over.
+spec fn are_users_known(services: [Service], projects: [Project]) -> Bool {
+  every service in services {
+    every user, _ in service.users { user != service.name and is_party(user, services, projects) }
+  }
+}
+
+spec fn is_party(name: Text, services: [Service], projects: [Project]) -> Bool {
+  services.any(service => service.name == name) or projects.any(project => project.name == name)
+}
+
+spec fn has_each_once(order: [Text], services: [Service]) -> Bool {
+  is_permutation(order, services.map(service => service.name))
 }
 
 pub type BadName = blank | taken(Text)
@@ -52,6 +81,14 @@ pub fn Plan.order(self) -> Order { @services.map(service => service.name) }
 
 // Fails unless `name` can be told from every name but the one that it replaces.
 fn Plan.check_name(self, name: Str, replaces: Str? = none) {
+  claim if succeeds {
+    every service in @services { service.name == replaces or are_distinct(service.name, name) }
+  }
+
+  claim if succeeds {
+    every project in @projects { project.name == replaces or are_distinct(project.name, name) }
+  }
+
   key = unicode.name_key(name)
   if key.is_empty() { fail BadName.blank }
   for other in @names() {
@@ -70,11 +107,21 @@ pub fn Plan.change_service(edit self, at: Size, name: Str, cost: Amount, measure
   require at < @services.size
 
   @check_name(name, replaces: @services[at].name)
-  @rename(@services[at].name, name)
+  previous = copy @services[at].name
+  rename_user(edit @services, previous, name)
+  rename_in_orders(edit @kept_orders, previous, name)
   edit service = @services[at]
   service.name = name
   service.cost = cost
   service.measure = measure
+
+  spec names = (old @services).map(each => each.name)
+  prove @services.map(each => each.name) == renamed(names, previous, name)
+  prove every order in old @kept_orders {
+    is_permutation(renamed(order, previous, name), renamed(names, previous, name))
+  } by {
+    permutation_map(order, names, each => if each == previous { name } else { each })
+  }
 }
 
 pub fn Plan.swap_services(edit self, a: Size, b: Size) {
@@ -86,7 +133,9 @@ pub fn Plan.swap_services(edit self, a: Size, b: Size) {
 pub fn Plan.remove_service(edit self, at: Size) {
   require at < @services.size
 
-  @forget(@services[at].name)
+  name = copy @services[at].name
+  forget_user(edit @services, name)
+  for edit order in @kept_orders { order.retain(other => other != name) }
   @services.remove(at)
 }
 
@@ -99,30 +148,52 @@ pub fn Plan.change_project(edit self, at: Size, name: Str, cap: Cap?) {
   require at < @projects.size
 
   @check_name(name, replaces: @projects[at].name)
-  @rename(@projects[at].name, name)
+  rename_user(edit @services, @projects[at].name, name)
   @projects[at] = Project { name, cap }
 }
 
 pub fn Plan.remove_project(edit self, at: Size) {
   require at < @projects.size
 
-  @forget(@projects[at].name)
+  forget_user(edit @services, @projects[at].name)
   @projects.remove(at)
 }
 
-fn Plan.forget(edit self, name: Str) {
-  for edit service in @services { _ = service.users.swap_remove(name) }
-  for edit order in @kept_orders { order.retain(other => other != name) }
+fn forget_user(edit services: List<Service>, name: Str) {
+  for edit service in services { _ = service.users.swap_remove(name) }
 }
 
-fn Plan.rename(edit self, from: Str, to: Str) {
-  for edit service in @services {
+spec fn has_user_renamed(was: Service, now: Service, from: Str, to: Str) -> Bool {
+  now.name == was.name
+    and now.cost == was.cost
+    and now.measure == was.measure
+    and now.users.get(to) == (was.users.get(from) else was.users.get(to))
+    and (from == to or not now.users.has(from))
+    and every user: Text {
+      user == from or user == to or now.users.get(user) == was.users.get(user)
+    }
+}
+
+fn rename_user(edit services: List<Service>, from: Str, to: Str) {
+  claim services.size == (old services).size
+  claim every at, service in services { has_user_renamed((old services)[at], service, from, to) }
+
+  for edit service in services {
     if service.users.swap_remove(from) is some(usage) { service.users[to] = usage }
   }
+}
 
-  for edit order in @kept_orders {
-    if order.find_where(name => name == from) is some(at) { order[at] = to }
+fn rename_in_orders(edit orders: List<Order>, from: Str, to: Str) {
+  claim orders.size == (old orders).size
+  claim every at, order in orders { order == renamed((old orders)[at], from, to) }
+
+  for edit order in orders {
+    order = order.map(name => if name == from { copy to } else { copy name })
   }
+}
+
+spec fn renamed(names: [Text], from: Text, to: Text) -> [Text] {
+  names.map(name => if name == from { to } else { name })
 }
 
 pub fn Plan.set_use(edit self, service: Size, party: Size, usage: Usage) {
@@ -156,6 +227,9 @@ pub fn Plan.in_kept_order(self, at: Size) -> Plan {
       else panic("a kept order names services")
   })
 
+  prove services.map(service => service.name) == @kept_orders[at]
+  prove every service in @services { @kept_orders[at].has(service.name) }
+  prove every service in @services { services.any(other => other.name == service.name) }
   Plan { services, projects: @projects, kept_orders: @kept_orders }
 }
 
@@ -171,35 +245,67 @@ pub fn Plan.to_json(self) -> Text {
 }
 
 pub fn Plan.from_json(bytes: [u8]) -> Plan fails Unreadable {
-  Saved { services, projects, kept_orders } = json.decode_saved<Saved>(bytes) catch e {
-    fail Unreadable { reason: "{e}" }
-  }
-
-  plan = Plan { services, projects, kept_orders }
-  if plan.flaw() is some(reason) { fail Unreadable { reason } }
-  plan
+  saved = json.decode_saved<Saved>(bytes) catch e { fail Unreadable { reason: "{e}" } }
+  if saved.flaw() is some(reason) { fail Unreadable { reason } }
+  Saved { services, projects, kept_orders } = take saved
+  Plan { services, projects, kept_orders }
 }
 
 // Looks for anything that Plan's methods would never have let in.
-fn Plan.flaw(self) -> Text? {
-  names = Set.of(@names())
+fn Saved.flaw(self) -> Text? {
+  claim if result is none { have_distinct_names(@services, @projects) }
+  claim if result is none { are_users_known(@services, @projects) }
+  claim if result is none {
+    every order in @kept_orders { has_each_once(order, @services) }
+  }
+
+  services = @services.map(service => service.name)
+  names = services + @projects.map(project => project.name)
+  if flaw_in_names(names) is some(reason) { return reason }
+  prove every at, service in @services { names[at] == service.name }
+  prove every at, project in @projects { names[@services.size + at] == project.name }
+  prove have_distinct_names(@services, @projects)
+
+  if flaw_in_users(@services, names) is some(reason) { return reason }
+  prove every name in names { is_party(name, @services, @projects) }
+
+  in_order = services.sorted()
+  if @kept_orders.any(order => order.sorted() != in_order) {
+    return "a kept order doesn't have each service once"
+  }
+
+  none
+}
+
+fn flaw_in_names(names: [Text]) -> Text? {
+  claim if result is none { names.all_distinct(name => unicode.name_key(name)) }
+
   var keys = Set<Text>()
-  for name in @names() {
+  for at, name in names {
+    invariant every earlier in 0..at { keys.has(unicode.name_key(names[earlier])) }
+    invariant names[..at].all_distinct(each => unicode.name_key(each))
+
     key = unicode.name_key(name)
     if key.is_empty() { return "a name is blank" }
     if not keys.add(key) { return "the name {name} is used twice" }
   }
 
-  for service in @services {
-    for user, _ in service.users {
-      if user == service.name { return "{user} is listed as its own user" }
-      if not names.has(user) { return "{service.name} has an unknown user, {user}" }
+  none
+}
+
+fn flaw_in_users(services: [Service], names: [Text]) -> Text? {
+  claim if result is none {
+    every service in services {
+      every user, _ in service.users { user != service.name and names.has(user) }
     }
   }
 
-  services = @order().sorted()
-  if @kept_orders.any(order => order.sorted() != services) {
-    return "a kept order doesn't have each service once"
+  known = Set.of(names)
+  for service in services {
+    for user, _ in service.users {
+      if user == service.name { return "{user} is listed as its own user" }
+      if not known.has(user) { return "{service.name} has an unknown user, {user}" }
+    }
   }
 
   none

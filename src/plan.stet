@@ -79,15 +79,41 @@ pub fn Plan.names(self) -> List<Text> {
 
 pub fn Plan.order(self) -> Order { @services.map(service => service.name) }
 
-// Fails unless `name` can be told from every name but the one that it replaces.
-fn Plan.check_name(self, name: Str, replaces: Str? = none) {
-  claim if succeeds {
-    every service in @services { service.name == replaces or are_distinct(service.name, name) }
+// How much a party uses a service, by their numbers, which a change of name doesn't affect.
+spec fn use_of(plan: Plan, service: Int, party: Int) -> Usage {
+  name = if party < plan.services.size {
+    plan.services[party].name
+  } else {
+    plan.projects[party - plan.services.size].name
   }
 
-  claim if succeeds {
-    every project in @projects { project.name == replaces or are_distinct(project.name, name) }
-  }
+  plan.services[service].users.get(name) else 0
+}
+
+spec fn party_count(plan: Plan) -> Int { plan.services.size + plan.projects.size }
+
+spec fn have_same_uses(a: Plan, b: Plan) -> Bool {
+  a.services.size == b.services.size
+    and a.projects.size == b.projects.size
+    and every service in 0..a.services.size {
+      every party in 0..party_count(a) { use_of(a, service, party) == use_of(b, service, party) }
+    }
+}
+
+// The two have the same name, cost and measure.
+spec fn differ_only_in_users(a: Service, b: Service) -> Bool {
+  a.name == b.name and a.cost == b.cost and a.measure == b.measure
+}
+
+// `name` isn't blank, and can be told from every name but the one that it replaces.
+spec fn is_free(plan: Plan, name: Str, replaces: Str?) -> Bool {
+  not unicode.name_key(name).is_empty()
+    and plan.services.all(service => service.name == replaces or are_distinct(service.name, name))
+    and plan.projects.all(project => project.name == replaces or are_distinct(project.name, name))
+}
+
+fn Plan.check_name(self, name: Str, replaces: Str? = none) {
+  claim succeeds == is_free(self, name, replaces)
 
   key = unicode.name_key(name)
   if key.is_empty() { fail BadName.blank }
@@ -98,6 +124,24 @@ fn Plan.check_name(self, name: Str, replaces: Str? = none) {
 
 // A new service is emptied last, in the kept orders too.
 pub fn Plan.add_service(edit self, name: Str, cost: Amount, measure: Str) {
+  claim succeeds == is_free(old self, name, none)
+  claim if fails { identical(self, old self) }
+  claim identical(@projects, old @projects)
+  claim if succeeds {
+    @services.size == old @services.size + 1
+      and identical(@services[..@services.size - 1], old @services)
+      and @services[@services.size - 1] == Service { name, cost, measure }
+  }
+
+  claim if succeeds {
+    @kept_orders == (old @kept_orders).map(order => order + [name])
+  }
+
+  // It doesn't inherit the uses of anyone who had its name.
+  claim if succeeds {
+    every service in @services { not service.users.has(name) }
+  }
+
   @check_name(name)
   @services.push(Service { name, cost, measure })
   for edit order in @kept_orders { order.push(name) }
@@ -105,6 +149,22 @@ pub fn Plan.add_service(edit self, name: Str, cost: Amount, measure: Str) {
 
 pub fn Plan.change_service(edit self, at: Size, name: Str, cost: Amount, measure: Str) {
   require at < @services.size
+
+  claim succeeds == is_free(old self, name, (old @services)[at].name)
+  claim if fails { identical(self, old self) }
+  claim if succeeds {
+    @services[at].name == name and @services[at].cost == cost and @services[at].measure == measure
+  }
+
+  claim if succeeds {
+    @kept_orders == (old @kept_orders).map(order => renamed(order, (old @services)[at].name, name))
+  }
+
+  // Every use and cap is as it was, and so is each other service.
+  claim have_same_uses(self, old self) and identical(@projects, old @projects)
+  claim every other, service in @services {
+    other == at or differ_only_in_users(service, (old @services)[other])
+  }
 
   @check_name(name, replaces: @services[at].name)
   previous = copy @services[at].name
@@ -127,11 +187,22 @@ pub fn Plan.change_service(edit self, at: Size, name: Str, cost: Amount, measure
 pub fn Plan.swap_services(edit self, a: Size, b: Size) {
   require a < @services.size and b < @services.size
 
+  claim identical(@services, (old @services).swapped(a, b))
+  claim is_reordering(self, old self)
+
   @services.swap(a, b)
 }
 
 pub fn Plan.remove_service(edit self, at: Size) {
   require at < @services.size
+
+  spec removed = (old @services)[at].name
+  claim @services.size == old @services.size - 1 and identical(@projects, old @projects)
+  claim every left, service in @services {
+    has_user_forgotten((old @services).without(at)[left], service, removed)
+  }
+
+  claim @kept_orders == (old @kept_orders).map(order => order.filter(name => name != removed))
 
   name = copy @services[at].name
   forget_user(edit @services, name)
@@ -140,12 +211,32 @@ pub fn Plan.remove_service(edit self, at: Size) {
 }
 
 pub fn Plan.add_project(edit self, name: Str, cap: Cap?) {
+  claim succeeds == is_free(old self, name, none)
+  claim if fails { identical(self, old self) }
+  claim if succeeds { @projects == old @projects + [Project { name, cap }] }
+  claim identical(@services, old @services) and @kept_orders == old @kept_orders
+
+  // It doesn't inherit the uses of anyone who had its name.
+  claim if succeeds {
+    every service in @services { not service.users.has(name) }
+  }
+
   @check_name(name)
   @projects.push(Project { name, cap })
 }
 
 pub fn Plan.change_project(edit self, at: Size, name: Str, cap: Cap?) {
   require at < @projects.size
+
+  claim succeeds == is_free(old self, name, (old @projects)[at].name)
+  claim if fails { identical(self, old self) }
+  claim if succeeds {
+    @projects == (old @projects).with_item_at(at, Project { name, cap })
+  }
+
+  // Every use, service and kept order is as it was.
+  claim have_same_uses(self, old self) and @kept_orders == old @kept_orders
+  claim every each, service in @services { differ_only_in_users(service, (old @services)[each]) }
 
   @check_name(name, replaces: @projects[at].name)
   rename_user(edit @services, @projects[at].name, name)
@@ -155,18 +246,32 @@ pub fn Plan.change_project(edit self, at: Size, name: Str, cap: Cap?) {
 pub fn Plan.remove_project(edit self, at: Size) {
   require at < @projects.size
 
+  claim @projects == (old @projects).without(at) and @kept_orders == old @kept_orders
+  claim @services.size == old @services.size
+  claim every each, service in @services {
+    has_user_forgotten((old @services)[each], service, (old @projects)[at].name)
+  }
+
   forget_user(edit @services, @projects[at].name)
   @projects.remove(at)
 }
 
+// That one use is gone, and all else is as it was.
+spec fn has_user_forgotten(was: Service, now: Service, name: Str) -> Bool {
+  differ_only_in_users(was, now)
+    and not now.users.has(name)
+    and every user: Text { user == name or now.users.get(user) == was.users.get(user) }
+}
+
 fn forget_user(edit services: List<Service>, name: Str) {
+  claim services.size == (old services).size
+  claim every at, service in services { has_user_forgotten((old services)[at], service, name) }
+
   for edit service in services { _ = service.users.swap_remove(name) }
 }
 
 spec fn has_user_renamed(was: Service, now: Service, from: Str, to: Str) -> Bool {
-  now.name == was.name
-    and now.cost == was.cost
-    and now.measure == was.measure
+  differ_only_in_users(was, now)
     and now.users.get(to) == (was.users.get(from) else was.users.get(to))
     and (from == to or not now.users.has(from))
     and every user: Text {
@@ -199,6 +304,18 @@ spec fn renamed(names: [Text], from: Text, to: Text) -> [Text] {
 pub fn Plan.set_use(edit self, service: Size, party: Size, usage: Usage) {
   require service < @services.size and party < @services.size + @projects.size and party != service
 
+  claim identical(@projects, old @projects) and @kept_orders == old @kept_orders
+  claim @services.size == old @services.size
+  claim every at, each in @services { differ_only_in_users(each, (old @services)[at]) }
+
+  // Just that one use changes.
+  claim every at in 0..@services.size {
+    every user in 0..party_count(self) {
+      use_of(self, at, user)
+        == if at == service and user == party { usage } else { use_of(old self, at, user) }
+    }
+  }
+
   name = @names()[party]
   edit users = @services[service].users
   if usage == 0 { _ = users.swap_remove(name) } else { users[name] = usage }
@@ -206,6 +323,9 @@ pub fn Plan.set_use(edit self, service: Size, party: Size, usage: Usage) {
 
 // Keeps the present order, unless it's already kept, and returns its place among the kept orders.
 pub fn Plan.keep_order(edit self) -> Size {
+  claim identical(@services, old @services) and identical(@projects, old @projects)
+  claim (old @kept_orders).is_prefix_of(@kept_orders) and @kept_orders[result] == @order()
+
   order = @order()
   if @kept_orders.find(order) is some(at) { return at }
   @kept_orders.push(order)
@@ -215,12 +335,24 @@ pub fn Plan.keep_order(edit self) -> Size {
 pub fn Plan.remove_kept_order(edit self, at: Size) {
   require at < @kept_orders.size
 
+  claim identical(self, Plan { ..old self, kept_orders: (old @kept_orders).without(at) })
+
   @kept_orders.remove(at)
+}
+
+// Every cost, use, cap and kept order is the same, and only the order of the pools may differ.
+pub spec fn is_reordering(a: Plan, b: Plan) -> Bool {
+  is_permutation(a.services, b.services)
+    and a.projects == b.projects
+    and a.kept_orders == b.kept_orders
 }
 
 // The same figures, with the pools in one of the kept orders.
 pub fn Plan.in_kept_order(self, at: Size) -> Plan {
   require at < @kept_orders.size
+
+  claim result.order() == @kept_orders[at]
+  claim is_reordering(result, self)
 
   services = @kept_orders[at].map(name => {
     copy @services.first_where(service => service.name == name)
@@ -228,9 +360,31 @@ pub fn Plan.in_kept_order(self, at: Size) -> Plan {
   })
 
   prove services.map(service => service.name) == @kept_orders[at]
-  prove every service in @services { @kept_orders[at].has(service.name) }
-  prove every service in @services { services.any(other => other.name == service.name) }
+  proof same_names_same_services(services, @services)
   Plan { services, projects: @projects, kept_orders: @kept_orders }
+}
+
+proof fn same_names_same_services(chosen: [Service], all: [Service]) {
+  require all.all_distinct(service => service.name)
+  require every service in chosen { all.any(other => identical(other, service)) }
+  require has_each_once(chosen.map(service => service.name), all)
+
+  claim is_permutation(chosen, all)
+
+  if all.is_empty() { return }
+  permutation_map(
+    chosen.map(service => service.name),
+    all.map(service => service.name),
+    name => service_named(all, name),
+  )
+  prove identical(all.map(service => service.name).map(name => service_named(all, name)), all)
+  prove identical(chosen.map(service => service.name).map(name => service_named(all, name)), chosen)
+}
+
+spec fn service_named(services: [Service], name: Text) -> Service {
+  require not services.is_empty()
+
+  services.first_where(service => service.name == name) else services[0]
 }
 
 // The file's layout. It may have been edited by hand, so it only becomes a Plan once it's checked.

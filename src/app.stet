@@ -2,7 +2,7 @@
 // terminal.
 import ./books { Books }
 import ./form { Form }
-import ./plan { Plan }
+import ./plan { Plan, is_reordering }
 import ./route_tree { RouteTree }
 
 pub table Screen | title: Str {
@@ -26,19 +26,28 @@ pub data Cursor {
 pub data Version { plan: Frozen<Plan>, cursor: Cursor }
 
 // Whatever is large is Frozen, since the whole App is copied for each key.
-pub data App {
-  books: Frozen<Books>,
-  // This goes up whenever the plan changes.
-  revision: Int = 0,
-  save_problem: Text? = none,
-  earlier: List<Version> = [],
-  cursor: Cursor = Cursor {},
-  form: Form? = none,
+pub type App {
+  pub readonly books: Frozen<Books>,
+  pub readonly revision: Int = 0,
+  pub save_problem: Text? = none,
+  pub readonly earlier: List<Version> = [],
+  pub cursor: Cursor = Cursor {},
+  pub form: Form? = none,
   // The trace of the selected project, while it takes the place of the Projects screen.
-  tracing: Tracing? = none,
+  pub tracing: Tracing? = none,
   // What the last key did, if that isn't plain to see.
-  notice: Text = "",
+  pub notice: Text = "",
 }
+  // The revision goes up whenever the plan changes, which is what has it saved.
+  claim every method { identical(@books, old @books) or @revision > old @revision }
+
+  // Every change can be undone, and nothing else is added to what undo goes back through.
+  claim every pub method except [undo] {
+    (identical(@books, old @books) and identical(@earlier, old @earlier))
+      or (@earlier.size == old @earlier.size + 1
+        and identical(@earlier[..@earlier.size - 1], old @earlier)
+        and identical(@earlier[@earlier.size - 1].plan.value, old @books.plan))
+  }
 
 pub fn App.new(take plan: Plan) -> App { App { books: Frozen.of(Books.new(plan)) } }
 
@@ -76,6 +85,8 @@ pub fn App.submit(edit self) {
 
 // Empties the selected pool one step earlier (-1) or later (1), if there's such a step.
 pub fn App.move_service(edit self, by: Int) {
+  claim is_reordering(@books.plan, old @books.plan)
+
   to = @cursor.service + by
   if not 0 <= to < @books.plan.services.size { return }
 
@@ -109,7 +120,12 @@ pub fn App.keep_order(edit self) {
   @notice = "This is kept order {at + 1}. Move a pool with [ or ] to see what changes."
 }
 
-pub fn App.use_kept_order(edit self) { @enter(@books.plan.in_kept_order(@cursor.kept_order)) }
+pub fn App.use_kept_order(edit self) {
+  claim @books.plan.order() == (old @books.plan.kept_orders)[old @cursor.kept_order]
+  claim is_reordering(@books.plan, old @books.plan)
+
+  @enter(@books.plan.in_kept_order(@cursor.kept_order))
+}
 
 pub fn App.remove_kept_order(edit self) {
   var plan = @books.plan
@@ -127,6 +143,9 @@ fn App.enter(edit self, take changed: Plan) {
 }
 
 fn App.set_plan(edit self, take plan: Plan) {
+  // A trace doesn't outlast the figures that it was made from.
+  claim @tracing is none
+
   @books = Frozen.of(Books.new(plan))
   @revision += 1
   @tracing = none
@@ -134,6 +153,12 @@ fn App.set_plan(edit self, take plan: Plan) {
 
 // This also goes back to where the change was made, so that it's seen to be undone.
 pub fn App.undo(edit self) {
+  claim match (old @earlier).last() {
+    some(version) => identical(@books.plan, version.plan.value)
+      and identical(@earlier, (old @earlier)[..old @earlier.size - 1])
+    none => identical(@books, old @books)
+  }
+
   version = @earlier.pop() else return @notice.add("There's nothing to undo.")
   @set_plan(version.plan.value)
   @cursor = version.cursor

@@ -3,6 +3,7 @@
 // Steps shared office costs down onto sponsored projects. The figures are saved in FILE after each
 // change.
 import cli
+import file_changes
 import io
 import screen_io { ScreenIo }
 import system
@@ -21,6 +22,9 @@ Options is cli.Cli { file as "FILE" }
 // How long the program has to finish after a signal such as SIGTERM.
 const time_to_stop = 5s
 const retry_interval = 5s
+
+// The only way that a file is written is by a save that first checks that it hasn't changed.
+claim never uses files except [file_changes.snapshot, file_changes.Snapshot.replace_if_unchanged]
 
 type State { app: App, file: PlanFile }
 

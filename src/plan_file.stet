@@ -18,7 +18,35 @@ pub fn PlanFile.open(path: Path) -> PlanFile {
   PlanFile { seen: Frozen.of(seen), saved: Frozen.of(saved) }
 }
 
+spec fn knows(file: PlanFile, contents: Snapshot) -> Bool {
+  contents.bytes == file.seen.bytes
+    or (file.unconfirmed is some(attempt) and contents.bytes == attempt.bytes)
+}
+
 pub fn PlanFile.save(edit self, path: Path, plan: Plan) {
+  // It only writes this plan, and only over what it had read or written before.
+  claim before Snapshot.replace_if_unchanged(expected, _, bytes) {
+    bytes == plan.to_json().bytes and knows(old self, expected)
+  }
+
+  // It never comes to take someone else's change for its own.
+  claim knows(old self, @seen) or @seen.bytes == plan.to_json().bytes
+  claim if @unconfirmed is some(attempt) {
+    knows(old self, attempt) or attempt.bytes == plan.to_json().bytes
+  }
+
+  // It only succeeds without writing if the file is known to have this plan already.
+  claim if succeeds {
+    Snapshot.replace_if_unchanged returned _
+      or (old @unconfirmed is none and plan == old @saved.value)
+  }
+
+  claim if succeeds {
+    @unconfirmed is none and @saved.value == plan
+  } else {
+    identical(@saved, old @saved)
+  }
+
   if @unconfirmed is some(attempt) {
     if file_changes.snapshot(path).bytes == attempt.bytes { @seen = attempt }
   } else if plan == @saved.value {

@@ -31,6 +31,22 @@ test "what the screen has shown survives a power cut" with scenarios {
   })
 }
 
+test "an undo is saved at once, like any other change" with scenarios {
+  scenarios.run(main.main, autostart: false, () => {
+    program = start()
+    press(program, "aPayroll\t900\raLegal\t500\r", "Costs 1,400.00")
+    press(program, "u", "Costs 900.00")
+    expect is_saved("Payroll") and not is_saved("Legal")
+  })
+}
+
+test "a file that can't be read isn't taken for an empty plan" with scenarios {
+  scenarios.run(main.main, autostart: false, () => {
+    scenarios.write_file("plan.json/notes", "a folder is in the way")
+    expect start_command("plan.json", has_terminal: true).wait_for_exit(1s) == 1
+  })
+}
+
 test "of two copies that change one file, the later is told and overwrites nothing" with scenarios {
   scenarios.run(main.main, autostart: false, () => {
     copies = [start(), start()]

@@ -4,49 +4,9 @@
 // work them all out in advance. So the cents in each pool are numbered, in an even blend of what
 // went into it, and each share is a span of those numbers. Any span can be followed back when it's
 // asked for, and no two shares are ever followed back to the same cent.
+import ./blend { Span, unblend }
 import ./books { Books }
 import ./figures { Usd }
-
-// The cents numbered from `start` up to, but not including, `end`.
-pub data Span { start: Int, end: Int }
-
-fn Span.size(self) -> Int { @end - @start }
-
-// Blends piles of cents evenly, and returns which cents of each pile are in `span` of the blend.
-fn unblend(piles: [Int], span: Span) -> List<Span> {
-  require piles.all(pile => pile >= 0) and 0 <= span.start <= span.end <= piles.sum()
-
-  claim result.size == piles.size
-  claim result.sum(part => part.end - part.start) == span.end - span.start
-  claim every at, part in result { 0 <= part.start <= part.end <= piles[at] }
-
-  var parts = List<Span>(), rest = span, left = piles.sum()
-  for pile in piles {
-    invariant parts.sum(part => part.end - part.start) + rest.end - rest.start
-      == span.end - span.start
-
-    part = part_from(pile, left, rest)
-    parts.push(part)
-    rest = Span { start: rest.start - part.start, end: rest.end - part.end }
-    left -= pile
-  }
-
-  parts
-}
-
-// Which of one pile's cents are in `span` of a blend of `whole` cents.
-fn part_from(pile: Int, whole: Int, span: Span) -> Span {
-  proved require 0 <= pile <= whole and 0 <= span.start <= span.end <= whole
-
-  claim 0 <= result.start <= result.end <= pile
-  claim 0 <= span.start - result.start <= span.end - result.end <= whole - pile
-
-  if pile == 0 { return Span { start: 0, end: 0 } }
-  Span {
-    start: span.start.mul_div(pile, whole, :half_up) else never,
-    end: span.end.mul_div(pile, whole, :half_up) else never,
-  }
-}
 
 // Some of the money that reached a party. For each service, it has a span of the cents that the
 // party held of that service's own cost.

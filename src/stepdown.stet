@@ -28,7 +28,7 @@ pub fn Outcome.stranded(self) -> Usd { @steps.sum(step => step.stranded) }
 pub fn Outcome.uncovered(self) -> Usd { @charges.sum(charge => charge.uncovered) + @stranded() }
 
 // All that these steps passed to one party.
-spec fn received(steps: [Step], party: Int) -> Usd {
+pub spec fn received(steps: [Step], party: Int) -> Usd {
   steps.sum(step => step.shares.get(party) else 0)
 }
 
@@ -139,7 +139,7 @@ fn empty_pools(services: [Service], names: [Text]) -> (List<Step>, List<Usd>) {
   (steps, copy balances[services.size..])
 }
 
-spec fn own_cost(services: [Service], party: Int) -> Usd { services.get(party)?.cost else 0 }
+pub spec fn own_cost(services: [Service], party: Int) -> Usd { services.get(party)?.cost else 0 }
 
 // Each party's use of the service that's emptied at step `at`. Use by an emptied pool doesn't
 // count.

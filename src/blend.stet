@@ -31,6 +31,7 @@ pub spec fn from_pile(piles: [Int], at: Int, count: Int) -> Int {
 
 // Blends piles of cents evenly, and returns which cents of each pile are in `span` of the blend.
 pub fn unblend(piles: [Int], span: Span) -> List<Span> {
+  proved require piles.all(pile => pile >= 0) and 0 <= span.start <= span.end <= piles.sum()
   require piles.all(pile => pile >= 0) and 0 <= span.start <= span.end <= piles.sum()
 
   claim result.size == piles.size

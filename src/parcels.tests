@@ -61,8 +61,9 @@ test "all the routes together account for each cent of each cost and transfer on
   }
 
   for holder, step in outcome.steps {
-    spans = unblend(flows.held[holder], Span { start: 0, end: step.stranded.units })
-    tally.follow(flows, Parcel { holder, spans })
+    stranded = Span { start: 0, end: step.stranded.units }
+    spans = unblend(flows.held[holder], stranded)
+    tally.follow(flows, Parcel { holder, spans, route: proof_only([]), part: proof_only(stranded) })
   }
 
   for pool, step in outcome.steps {

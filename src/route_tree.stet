@@ -33,6 +33,25 @@ pub type RouteTree {
   pub readonly origins: List<Charge>,
   // Each open row is followed by its parts, which are one level deeper.
   pub readonly rows: List<Frozen<Row>>,
+  project: ProofOnly<Size>,
+}
+  // Each row has just the cents that the project's charge leads back to by one route.
+  claim every row in @rows { is_on_route(row.stop, @flows, @project) }
+
+spec fn is_on_route(stop: Stop, flows: Flows, project: Int) -> Bool {
+  route = stop.allocated.route
+  are_both_parts(stop.allocated, stop.uncovered, flows, project)
+    and route.size >= 2
+    and stop.pool == stop.allocated.holder
+    and stop.to == route[route.size - 2]
+}
+
+spec fn are_both_parts(allocated: Parcel, uncovered: Parcel, flows: Flows, project: Int) -> Bool {
+  flows.leads_to(allocated)
+    and flows.leads_to(uncovered)
+    and allocated.route == uncovered.route
+    and allocated.route[0] == flows.books.plan.services.size + project
+    and allocated.part.end == uncovered.part.start
 }
 
 pub fn RouteTree.new(books: Frozen<Books>, project: Size) -> RouteTree {
@@ -40,7 +59,7 @@ pub fn RouteTree.new(books: Frozen<Books>, project: Size) -> RouteTree {
   (allocated, uncovered) = flows.charge(project)
   origins = List.filled_by(books.plan.services.size, at => begun_at(allocated, uncovered, at))
   rows = stops_before(flows, allocated, uncovered, 0)
-  RouteTree { flows, origins, rows }
+  RouteTree { flows, origins, rows, project: proof_only(project) }
 }
 
 // A row for each pool that these parcels came straight from, the latest first.
@@ -50,6 +69,11 @@ fn stops_before(
   uncovered: Parcel,
   depth: Size,
 ) -> List<Frozen<Row>> {
+  spec project = (allocated.route.first() else 0) - flows.books.plan.services.size
+  proved require are_both_parts(allocated, uncovered, flows, project)
+
+  claim every row in result { is_on_route(row.stop, flows, project) }
+
   paid = flows.sources(allocated)
   unpaid = flows.sources(uncovered)
   var rows = List<Frozen<Row>>()

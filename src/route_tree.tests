@@ -1,3 +1,4 @@
+import ./blend { Span }
 import ./plans { Sketch }
 
 fn total(charges: [Charge]) -> Charge {
@@ -17,11 +18,19 @@ fn RouteTree.total_under(self, parent: Size?) -> Charge {
   total(parts)
 }
 
+// All that the rows hold. They have no `==` of their own, since they have fields for proofs.
+fn RouteTree.contents(self) -> List<(Size, Kind, Size, Size, List<Span>, List<Span>)> {
+  @rows.map(row => {
+    stop = row.stop
+    (row.depth, row.kind, stop.pool, stop.to, copy stop.allocated.spans, copy stop.uncovered.spans)
+  })
+}
+
 test "a tree adds up at every stop, and its ends add up to its origins" (sketch: Sketch) {
   books = Frozen.of(Books.new(sketch.plan()))
   for project, charge in books.outcome.charges {
     var tree = RouteTree.new(books, project)
-    at_first = copy tree.rows
+    at_first = tree.contents()
     while tree.rows.find_where(row => row.kind is :closed) is some(at) { tree.open(at) }
 
     expect tree.total_under(none) == charge and total(tree.origins) == charge
@@ -35,6 +44,6 @@ test "a tree adds up at every stop, and its ends add up to its origins" (sketch:
     }
 
     while tree.rows.find_where(row => row.kind is :open) is some(at) { tree.close(at) }
-    expect tree.rows == at_first
+    expect tree.contents() == at_first
   }
 }

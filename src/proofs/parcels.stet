@@ -52,3 +52,32 @@ proof fn held_after_next_step(done: Int, was: [List<Int>], now: [List<Int>], boo
     received(steps[..done + 1], party) == received(steps[..done], party) + shares[party]
   }
 }
+
+proof fn pool_covers_its_shares(flows: Flows, pool: Int) {
+  spec steps = flows.books.outcome.steps
+
+  require 0 <= pool < steps.size
+
+  claim steps[pool].shares.sum().units <= flows.held[pool].sum()
+
+  prove received(steps[pool..], pool) == 0
+}
+
+proof fn totals_follow_from_origins(parcel: Parcel, sources: [Parcel]) {
+  require sources.all(source => source.spans.size == parcel.spans.size)
+  require every origin in 0..parcel.spans.size {
+    sources.sum(source => source.cents_from(origin))
+      == if origin == parcel.holder { 0 } else { parcel.cents_from(origin) }
+  }
+
+  claim sources.sum(source => source.cents()) + parcel.cents_from(parcel.holder) == parcel.cents()
+
+  spec origins = range_list(0, parcel.spans.size)
+  sum_by_rows_or_columns(
+    sources,
+    origins,
+    (source, origin) => source.cents_from(origin),
+    source => source.cents(),
+    origin => if origin == parcel.holder { 0 } else { parcel.cents_from(origin) },
+  )
+}

@@ -5,6 +5,9 @@ pub data Span { start: Int, end: Int }
 
 pub fn Span.size(self) -> Int { @end - @start }
 
+// No cent is in both.
+pub spec fn are_apart(a: Span, b: Span) -> Bool { a.end <= b.start or b.end <= a.start }
+
 // A pile's portion of the first `count` cents of a blend of `whole` cents, to the nearest cent.
 spec fn portion(pile: Int, whole: Int, count: Int) -> Int {
   if whole <= 0 { 0 } else { (2 * count * pile + whole) / (2 * whole) }

@@ -6,7 +6,7 @@
 // asked for, and no two shares are ever followed back to the same cent.
 part proofs/parcels
 
-import ./blend { Span, from_pile, unblend }
+import ./blend { Span, are_apart, from_pile, unblend }
 import ./books { Books }
 import ./figures { Usd }
 import ./stepdown { Step, own_cost, received }
@@ -213,6 +213,17 @@ pub spec fn Flows.leads_to(self, parcel: Parcel) -> Bool {
         and span.end == @followed(parcel.route, origin, parcel.part.end)
         and 0 <= span.start <= span.end <= @held[parcel.holder][origin]
     }
+}
+
+// Two parcels at the same stop have no cent in common, unless they're the same cents of one
+// project's share, followed back by the same route.
+pub proof fn no_cent_takes_two_routes(flows: Flows, a: Parcel, b: Parcel) {
+  require flows.leads_to(a), flows.leads_to(b), a.holder == b.holder
+  require a.route != b.route or are_apart(a.part, b.part)
+
+  claim every origin, span in a.spans { are_apart(span, b.spans[origin]) } by {
+    routes_stay_apart(flows, a.route, a.part, b.route, b.part, origin)
+  }
 }
 
 // What a project's grant pays, and what's left uncovered.

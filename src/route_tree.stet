@@ -1,4 +1,5 @@
 // One project's charge as a tree of the pools that it passed through, opened a stop at a time.
+import ./blend { are_apart }
 import ./books { Books }
 import ./parcels { Flows, Parcel }
 import ./stepdown { Charge }
@@ -37,6 +38,7 @@ pub type RouteTree {
 }
   // Each row has just the cents that the project's charge leads back to by one route.
   claim every row in @rows { is_on_route(row.stop, @flows, @project) }
+  claim every method { identical(@flows, old @flows) and @project == old @project }
 
 spec fn is_on_route(stop: Stop, flows: Flows, project: Int) -> Bool {
   route = stop.allocated.route
@@ -55,6 +57,8 @@ spec fn are_both_parts(allocated: Parcel, uncovered: Parcel, flows: Flows, proje
 }
 
 pub fn RouteTree.new(books: Frozen<Books>, project: Size) -> RouteTree {
+  claim identical(result.flows.value, Flows.new(books)) and result.project == project
+
   flows = Frozen.of(Flows.new(books))
   (allocated, uncovered) = flows.charge(project)
   origins = List.filled_by(books.plan.services.size, at => begun_at(allocated, uncovered, at))
@@ -115,4 +119,34 @@ pub fn RouteTree.parent(self, at: Size) -> Size? {
   require at < @rows.size
 
   @rows[..at].find_last_where(row => row.depth < @rows[at].depth)
+}
+
+// At any pool, no cent is both allocated and uncovered, or is in two projects' traces, or gets to
+// one project by two routes. That holds whichever stops are open in each trace.
+pub proof fn no_cent_is_shown_twice(mine: RouteTree, theirs: RouteTree, a: Size, b: Size) {
+  require identical(mine.flows, theirs.flows), a < mine.rows.size, b < theirs.rows.size
+
+  spec my = mine.rows[a].stop
+  spec their = theirs.rows[b].stop
+
+  require my.pool == their.pool
+
+  claim have_no_cent_in_common(my.allocated, my.uncovered)
+  claim if mine.project != theirs.project or my.allocated.route != their.allocated.route {
+    have_no_cent_in_common(my.allocated, their.allocated)
+      and have_no_cent_in_common(my.allocated, their.uncovered)
+      and have_no_cent_in_common(my.uncovered, their.uncovered)
+  }
+
+  parcels.no_cent_takes_two_routes(mine.flows, my.allocated, my.uncovered)
+  if mine.project != theirs.project or my.allocated.route != their.allocated.route {
+    parcels.no_cent_takes_two_routes(mine.flows, my.allocated, their.allocated)
+    parcels.no_cent_takes_two_routes(mine.flows, my.allocated, their.uncovered)
+    parcels.no_cent_takes_two_routes(mine.flows, my.uncovered, their.uncovered)
+  }
+}
+
+spec fn have_no_cent_in_common(a: Parcel, b: Parcel) -> Bool {
+  a.spans.size == b.spans.size
+    and every origin, span in a.spans { are_apart(span, b.spans[origin]) }
 }

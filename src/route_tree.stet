@@ -1,6 +1,7 @@
 // One project's charge as a tree of the pools that it passed through, opened a stop at a time.
 import ./blend { are_apart }
 import ./books { Books }
+import ./outline { Line, adds_up }
 import ./parcels { Flows, Parcel }
 import ./stepdown { Charge }
 
@@ -24,7 +25,27 @@ pub type Kind = closed | open | source | own_cost
 
 pub data Row { depth: Size, kind: Kind, stop: Stop }
 
+// The two columns of amounts in a trace.
+pub type Column = allocated | uncovered
+
+spec fn Row.cents(self, column: Column) -> Int {
+  parcel = if column is :allocated { @stop.allocated } else { @stop.uncovered }
+  if @kind is :own_cost { parcel.cents_from(@stop.pool) } else { parcel.cents() }
+}
+
+spec fn Row.line(self, column: Column) -> Line {
+  Line { depth: @depth, is_open: @kind is :open, cents: @cents(column) }
+}
+
+spec fn lines(rows: [Frozen<Row>], column: Column) -> [Line] { rows.map(row => row.line(column)) }
+
+spec fn cents_in(charge: Charge, column: Column) -> Int {
+  if column is :allocated { charge.allocated.units } else { charge.uncovered.units }
+}
+
 pub fn Row.charge(self) -> Charge {
+  claim every column: Column { cents_in(result, column) == @cents(column) }
+
   if @kind is :own_cost { @stop.own_cost() } else { @stop.charge() }
 }
 
@@ -38,6 +59,14 @@ pub type RouteTree {
 }
   // Each row has just the cents that the project's charge leads back to by one route.
   claim every row in @rows { is_on_route(row.stop, @flows, @project) }
+  // **Every cent is accounted for,** at each open stop and in the whole trace.
+  claim @project < @flows.books.outcome.charges.size
+  claim every column: Column { adds_up(lines(@rows, column)) }
+  claim every column: Column {
+    outline.total(lines(@rows, column)) == cents_in(@flows.books.outcome.charges[@project], column)
+  }
+  claim @origins.sum(origin => origin.allocated) == @flows.books.outcome.charges[@project].allocated
+  claim @origins.sum(origin => origin.uncovered) == @flows.books.outcome.charges[@project].uncovered
   claim every method { identical(@flows, old @flows) and @project == old @project }
 
 spec fn is_on_route(stop: Stop, flows: Flows, project: Int) -> Bool {
@@ -63,6 +92,10 @@ pub fn RouteTree.new(books: Frozen<Books>, project: Size) -> RouteTree {
   (allocated, uncovered) = flows.charge(project)
   origins = List.filled_by(books.plan.services.size, at => begun_at(allocated, uncovered, at))
   rows = stops_before(flows, allocated, uncovered, 0)
+  prove every column: Column { adds_up(lines(rows, column)) } by {
+    outline.flat_lines_add_up(lines(rows, column), 0)
+  }
+
   RouteTree { flows, origins, rows, project: proof_only(project) }
 }
 
@@ -77,12 +110,30 @@ fn stops_before(
   proved require are_both_parts(allocated, uncovered, flows, project)
 
   claim every row in result { is_on_route(row.stop, flows, project) }
+  claim every row in result { row.depth == depth and row.kind is :source | :closed }
+  claim result.sum(row => row.stop.allocated.cents())
+    == allocated.cents() - allocated.cents_from(allocated.holder)
+  claim result.sum(row => row.stop.uncovered.cents())
+    == uncovered.cents() - uncovered.cents_from(uncovered.holder)
+
+  // A stop can be opened unless it's all that pool's own cost.
+  claim every row in result {
+    (row.kind is :source)
+      == (row.stop.allocated.cents_from(row.stop.pool) == row.stop.allocated.cents()
+        and row.stop.uncovered.cents_from(row.stop.pool) == row.stop.uncovered.cents())
+  }
 
   paid = flows.sources(allocated)
   unpaid = flows.sources(uncovered)
   var rows = List<Frozen<Row>>()
   for pool in reverse 0..paid.size {
+    invariant rows.sum(row => row.stop.allocated.cents())
+      == paid[pool..].sum(source => source.cents())
+    invariant rows.sum(row => row.stop.uncovered.cents())
+      == unpaid[pool..].sum(source => source.cents())
+
     stop = Stop { pool, to: allocated.holder, allocated: paid[pool], uncovered: unpaid[pool] }
+    prove stop.allocated.cents() >= 0 and stop.uncovered.cents() >= 0
     if stop.charge().share() == 0 { continue }
     kind: Kind = if stop.own_cost() == stop.charge() { :source } else { :closed }
     rows.push(Frozen.of(Row { depth, kind, stop }))
@@ -96,22 +147,54 @@ pub fn RouteTree.open(edit self, at: Size) {
 
   Row { depth, stop, .. } = @rows[at].value
   var parts = stops_before(@flows, stop.allocated, stop.uncovered, depth + 1)
+  prove stop.allocated.cents_from(stop.pool) >= 0 and stop.uncovered.cents_from(stop.pool) >= 0
+  prove outline.total(lines(parts, :allocated)) == parts.sum(row => row.stop.allocated.cents())
+  prove outline.total(lines(parts, :uncovered)) == parts.sum(row => row.stop.uncovered.cents())
   if stop.own_cost().share() > 0 {
     parts.insert(0, Frozen.of(Row { depth: depth + 1, kind: :own_cost, stop }))
   }
 
+  prove outline.total(lines(parts, :allocated)) == stop.allocated.cents()
+  prove outline.total(lines(parts, :uncovered)) == stop.uncovered.cents()
+  spec was = @rows
+  spec added = parts
   @rows[at].edit_value(row => row.kind = :open)
+  spec head = @rows[at]
   below = @rows.split_off(at + 1)
   @rows.append(parts + below)
+  prove every column: Column {
+    adds_up(lines(@rows, column))
+      and outline.total(lines(@rows, column)) == outline.total(lines(was, column))
+  } by {
+    spec before = lines(was, column)
+    outline.opening_adds_up(before, at, head.line(column), lines(added, column))
+    prove lines(@rows, column)
+      == before[..at] + ([head.line(column)] + lines(added, column)) + before[at + 1..]
+  }
 }
 
 pub fn RouteTree.close(edit self, at: Size) {
   require at < @rows.size and @rows[at].kind is :open
 
   var end = at + 1
-  while end < @rows.size and @rows[end].depth > @rows[at].depth { end += 1 }
+  while end < @rows.size and @rows[end].depth > @rows[at].depth {
+    invariant at < end <= @rows.size
+      and every under in at + 1..end { @rows[under].depth > @rows[at].depth }
+
+    end += 1
+  }
+
+  spec was = @rows
   @rows.remove_range(at + 1, end)
   @rows[at].edit_value(row => row.kind = :closed)
+  prove every column: Column {
+    adds_up(lines(@rows, column))
+      and outline.total(lines(@rows, column)) == outline.total(lines(was, column))
+  } by {
+    spec before = lines(was, column)
+    outline.closing_adds_up(before, at, end, @rows[at].line(column))
+    prove lines(@rows, column) == before[..at] + [@rows[at].line(column)] + before[end..]
+  }
 }
 
 // The open row that this one is a part of.

@@ -23,7 +23,8 @@
 - Use by a service whose pool is already empty doesn't count, and the pool is split among the rest.
 - Shares are rounded down, and the odd cents go to those that lost the most. In a tie they go to the
   services in their order, and then to the projects in the order that they were added.
-- A trace's rows always add up exactly, so one may be a few cents from what a calculator gives.
+- A trace's rows always add up exactly, so one may be a few cents from what a calculator gives. The gap
+  grows with the number of services, and is at most two cents for each.
 - A trace leaves out a route that carries less than a cent.
 - Costs and caps run from 0 to 999,999,999,999.99, rates to 999.99%, and uses to 999,999,999.9999. A
   figure with more places is refused, not rounded. There are no negative costs.

@@ -1,5 +1,6 @@
 // Plans for the other tests to use.
-import ./figures { Amount, Cap, Usage }
+import random
+import ./figures { Amount, Cap, Quantity, Usage, Usd }
 import ./plan { Plan }
 
 // Payroll serves everyone. Legal serves payroll, bookkeeping and Stars, and Books only the
@@ -45,4 +46,39 @@ pub fn Sketch.plan(self) -> Plan {
   }
 
   plan
+}
+
+// A plan of any size, with figures of every length. The costs add up to less than `limit`.
+pub fn drawn_plan(edit rng: random.Rng, services: Size, projects: Size, limit: Amount) -> Plan {
+  var plan = Plan.new()
+  for at in 0..services {
+    cost = Usd.units(any_length(edit rng, limit.units / services))
+    plan.add_service("Service{at}", cost, "hours{at}")
+  }
+
+  for at in 0..projects {
+    amount = Usd.units(any_length(edit rng, limit.units))
+    plan.add_project("Project{at}", match rng.below(3) {
+      0 => none
+      1 => :amount(amount)
+      else => :rate(figures.Rate { percent: 12.5, base: amount })
+    })
+  }
+
+  for service in 0..services {
+    // Some services have no users at all.
+    if rng.below(8) == 0 { continue }
+    for party in 0..services + projects {
+      if party == service or rng.below(4) == 0 { continue }
+      plan.set_use(service, party, Quantity.units(any_length(edit rng, 100_000_000)))
+    }
+  }
+
+  plan
+}
+
+// A number below `limit`, which is about as long as that half of the time.
+fn any_length(edit rng: random.Rng, limit: Int) -> Int {
+  shorter_by = if rng.below(2) == 0 { 0 } else { rng.below("{limit}".size) }
+  rng.below(limit) / 10.pow(shorter_by)
 }

@@ -1,5 +1,7 @@
+import random
 import ./blend { Span }
-import ./plans { Sketch }
+import ./plan { Plan }
+import ./plans { Sketch, drawn_plan }
 
 fn total(charges: [Charge]) -> Charge {
   Charge {
@@ -46,4 +48,125 @@ test "a tree adds up at every stop, and its ends add up to its origins" (sketch:
     while tree.rows.find_where(row => row.kind is :open) is some(at) { tree.close(at) }
     expect tree.contents() == at_first
   }
+}
+
+// What a calculator gives, from the costs and uses alone. Its amounts are in thousandths of a cent.
+type Calculator { uses: List<List<i128>>, costs: List<i128> }
+
+fn Calculator.new(plan: Plan) -> Calculator {
+  names = plan.services.map(service => service.name) + plan.projects.map(project => project.name)
+  uses = List.filled_by(plan.services.size, at => {
+    List.filled_by(names.size, party => {
+      if party > at {
+        i128((plan.services[at].users.get(names[party]) else 0).units)
+      } else {
+        i128(0)
+      }
+    })
+  })
+
+  Calculator { uses, costs: plan.services.map(service => i128(service.cost.units) * 1000) }
+}
+
+// How much of an amount in a pool goes to a party.
+fn Calculator.part(self, amount: i128, pool: Size, party: Size) -> i128 {
+  if @uses[pool][party] == 0 { 0 } else { amount * @uses[pool][party] / @uses[pool].sum() }
+}
+
+// All that reaches each party, if the services have these costs.
+fn Calculator.reaching(self, costs: [i128]) -> List<i128> {
+  var held = copy costs
+  held.grow_to(@uses[0].size, 0)
+  for pool in 0..costs.size {
+    for party in pool + 1..held.size { held[party] += @part(held[pool], pool, party) }
+  }
+
+  held
+}
+
+// How much of a row's money follows the whole of its route to the project.
+fn Calculator.by_route(self, tree: RouteTree, at: Size, pools: [i128]) -> i128 {
+  row = tree.rows[at]
+  var amount = if row.kind is :own_cost { @costs[row.stop.pool] } else { pools[row.stop.pool] }
+  var next: Size? = if row.kind is :own_cost { tree.parent(at) } else { at }
+  while next is some(stop) {
+    amount = @part(amount, tree.rows[stop].stop.pool, tree.rows[stop].stop.to)
+    next = tree.parent(stop)
+  }
+
+  amount
+}
+
+// The cap divides `exact` as it does the project's whole charge.
+fn expect_near(shown: Charge, exact: i128, whole: Charge, cents: Int) {
+  allocated = exact * whole.allocated.units / whole.share().units
+  expect (i128(shown.allocated.units) * 1000 - allocated).abs() <= cents * 1000
+  expect (i128(shown.uncovered.units) * 1000 - (exact - allocated)).abs() <= cents * 1000
+}
+
+// Each service's step rounds a share to the cent, and a trace rounds each service's cost again.
+const cents_per_service = 2
+
+// Opens up to 16 stops in each project's trace, which is all of them if there are 5 services.
+fn expect_near_calculator(plan: Plan, edit rng: random.Rng) {
+  services = plan.services.size
+  if services == 0 { return }
+
+  cents = cents_per_service * services
+  books = Frozen.of(Books.new(plan))
+  calculator = Calculator.new(plan)
+  pools = calculator.reaching(calculator.costs)
+  by_origin = List.filled_by(services, origin => {
+    calculator.reaching(List.filled_by(services, at => if at == origin {
+      calculator.costs[at]
+    } else {
+      i128(0)
+    }))
+  })
+
+  for project, charge in books.outcome.charges {
+    if charge.share() == 0 { continue }
+    var tree = RouteTree.new(books, project)
+    for _ in 0..16 {
+      closed = List.filled_by(tree.rows.size, at => at).filter(at => tree.rows[at].kind is :closed)
+      tree.open(rng.choice(closed) else break)
+    }
+
+    for at, row in tree.rows {
+      expect_near(row.charge(), calculator.by_route(tree, at, pools), charge, cents)
+    }
+
+    for origin, begun in tree.origins {
+      expect_near(begun, by_origin[origin][services + project], charge, cents)
+    }
+  }
+}
+
+test "every figure in a trace is within two cents for each service of the exact one" (
+  sketch: Sketch,
+) {
+  var rng = random.new(0)
+  expect_near_calculator(sketch.plan(), edit rng)
+}
+
+test "a trace stays that near on long routes through many services" (seed: u64) {
+  var rng = random.new(seed)
+  services = 6 + rng.below(19)
+  expect_near_calculator(drawn_plan(edit rng, services, 3, 999_999_999_999.99), edit rng)
+}
+
+// Equal amounts all round the same way, and the large one takes up the difference.
+test "a trace stays that near when many equal costs are blended with a large one" {
+  var plan = Plan.new(), rng = random.new(0)
+  for at in 0..40 {
+    plan.add_service("service {at}", if at < 39 { 1000 } else { 10_000_000 }, "")
+  }
+
+  plan.add_project("Stars", :amount(each(1_234_567.89, 2_460_000, 4_000_000)))
+  plan.add_project("Genes", none)
+  for service in 0..40 {
+    for party in service + 1..42 { plan.set_use(service, party, 1) }
+  }
+
+  expect_near_calculator(plan, edit rng)
 }

@@ -1,28 +1,6 @@
-// A Session runs the view with no terminal.
+import ./desks { Desk, clear, down, escape, left, right, up }
 import ./plan { Plan }
 import ./plans { office }
-
-const up = "\x1b[A"
-const down = "\x1b[B"
-const left = "\x1b[D"
-const right = "\x1b[C"
-const escape = "\x1b"
-const clear = "\x15"
-
-// An app, and the terminal that it's drawn on.
-type Desk { app: App, session: ui.Session }
-
-fn Desk.new(take plan: Plan) -> Desk {
-  Desk { app: App.new(plan), session: ui.Session.new((80, 24)) }
-}
-
-// Types the keys, and returns the screen with single spaces between its words.
-fn Desk.press(edit self, keys: Str) -> Text {
-  @session.send_keys(keys)
-  edit app = @app
-  frame = @session.render((edit provider) => with ui.View = edit provider { show(edit app) })
-  frame.text().replace("│", " ").lines().map(line => line.words().list().join(" ")).join("\n")
-}
 
 test "a service is added and changed" {
   var desk = Desk.new(Plan.new())

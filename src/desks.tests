@@ -1,0 +1,33 @@
+// The program's screens, for the other tests to type into. A Session runs a view with no terminal.
+import extra/term_ui as ui
+import ./app { App }
+import ./plan { Plan }
+import ./view
+
+pub const up = "\x1b[A"
+pub const down = "\x1b[B"
+pub const left = "\x1b[D"
+pub const right = "\x1b[C"
+pub const home = "\x1b[H"
+pub const escape = "\x1b"
+pub const clear = "\x15"
+
+// An app, and the terminal that it's drawn on.
+pub data Desk { app: App, session: ui.Session }
+
+pub fn Desk.new(take plan: Plan) -> Desk {
+  Desk { app: App.new(plan), session: ui.Session.new((80, 24)) }
+}
+
+// Types the keys, and returns the screen as it's drawn.
+pub fn Desk.draw_after(edit self, keys: Str) -> Text {
+  @session.send_keys(keys)
+  edit app = @app
+  @session.render((edit provider) => with ui.View = edit provider { view.show(edit app) }).text()
+}
+
+// Types the keys, and returns the screen with single spaces between its words.
+pub fn Desk.press(edit self, keys: Str) -> Text {
+  screen = @draw_after(keys).replace("│", " ")
+  screen.lines().map(line => line.words().list().join(" ")).join("\n")
+}

@@ -1,0 +1,310 @@
+// These tests read every table of drawn plans off a screen of 80 by 24, by row and by column.
+import random
+import ./books { Books }
+import ./desks { Desk, down, home, right }
+import ./figures { Usd }
+import ./plan { Plan }
+import ./plans { drawn_plan }
+import ./route_tree { RouteTree }
+import ./stepdown { Charge, Outcome, step_down }
+
+// README.md says that the screen is large enough for any plan whose costs add up to this.
+const limit: figures.Amount = 999_999_999.99
+
+// The figures of a plan are in the tens or in the hundreds of millions, or anywhere between.
+fn any_plan(edit rng: random.Rng) -> Plan {
+  services = rng.between(1, 10)
+  projects = rng.between(1, 20)
+  largest =
+    Usd.units(limit.units / 10.pow(rng.weighted([4.0, 2.0, 2.0, 1.0, 0.0, 0.0, 0.0, 1.0]) else 0))
+  drawn_plan(edit rng, services, projects, largest)
+}
+
+// This doesn't use the program's own way of writing an amount.
+fn money(amount: Usd) -> Text {
+  "{(amount.units / 100).with_commas()}.{(amount.units % 100).zero_pad(2)}"
+}
+
+fn count(units: Int) -> Text {
+  places = (10_000 + units % 10_000).zero_pad(5).trim_chars("0")[1..]
+  "{(units / 10_000).with_commas()}{if places.is_empty() { "" } else { "." }}{places}"
+}
+
+// Words start where their column's title does, and figures end where it does. Only `long_words` may
+// be cut short.
+type Column = words(Text) | long_words(Text) | figures(Text)
+
+fn Column.title(self) -> Str {
+  match self {
+    :words(title) | :long_words(title) | :figures(title) => title
+  }
+}
+
+fn Column.shows(self, line: Str, title_at: Size, cell: Str) -> Bool {
+  edge = if self is :figures(title) { title_at + title.size } else { title_at }
+  (before, after) = (text_of(line.char_list()[..edge]), text_of(line.char_list()[edge..]))
+  match self {
+    :figures(_) => before.ends_with(" {cell}") and after.starts_with(" ")
+    :words(_) => after.starts_with("{cell} ")
+    :long_words(_) => after.starts_with("{cell} ")
+      or (after.cut_text("…") is (start, some(_)) and cell.starts_with(start))
+  }
+}
+
+fn text_of(chars: [Char]) -> Text { chars.map(char => "{char}").join("") }
+
+type Table { columns: List<Column>, rows: List<List<Text>> = [] }
+
+// Which of the rows the screen shows. They have to be in order, with each cell under its title.
+fn Table.shown_on(self, screen: Str) -> (Size, Size) {
+  lines = screen.replace("│", " ").replace("┃", " ").lines().map(line => copy line)
+  heading = @columns.map(column => column.title()).join(" ")
+  top = lines.find_where(line => line.words().list().join(" ") == heading)
+    else panic("there's no table of {heading} in\n{screen}")
+
+  var titles = List<Size>(), done = 0
+  for column in @columns {
+    titles.push(
+      done + (lines[top][done..].find_bytes(column.title()) else panic("it has them all"))
+    )
+    done = titles[titles.size - 1] + column.title().size
+  }
+
+  below = lines[top + 1..]
+  size = below.find_where(
+    line => line.is_blank() or line.starts_with("╰") or line.starts_with(" Also")
+  ) else below.size
+  for first in 0..=@rows.size - size {
+    are_same = every at, line in below[..size] {
+      every which, column in @columns {
+        column.shows(line, titles[which], @rows[first + at][which])
+      }
+    }
+
+    if size > 0 and are_same { return (first, first + size) }
+  }
+
+  panic("these aren't the rows of {heading}: {@rows}\n{screen}")
+}
+
+// Scrolls from the top of the table that has the focus to its end, and then goes back to the top.
+fn Desk.expect_table(edit self, table: Table) {
+  var seen = 0
+  while seen < table.rows.size {
+    (first, end) = table.shown_on(@draw_after(home + down.repeat(seen)))
+    expect first <= seen < end
+    seen = end
+  }
+
+  _ = @press(home)
+}
+
+fn Desk.expect_totals(edit self, plan: Plan) {
+  whole = total(step_down(plan))
+  costs = money(plan.services.sum(service => Usd(service.cost)))
+  expect @press("").contains(
+    "\nCosts {costs} = allocated {money(whole.allocated)} + uncovered {money(whole.uncovered)}\n"
+  )
+}
+
+fn stranded(outcome: Outcome) -> Charge {
+  Charge { allocated: 0, uncovered: outcome.steps.sum(step => step.stranded) }
+}
+
+fn total(outcome: Outcome) -> Charge {
+  charges = outcome.charges + [stranded(outcome)]
+  Charge {
+    allocated: charges.sum(charge => charge.allocated),
+    uncovered: charges.sum(charge => charge.uncovered),
+  }
+}
+
+fn received_by(outcome: Outcome, party: Size) -> Usd {
+  outcome.steps.sum(step => step.shares[party])
+}
+
+test "the Services screen has each pool's figures" (seed: u64) {
+  var rng = random.new(seed)
+  plan = any_plan(edit rng)
+  outcome = step_down(plan)
+  var table = Table {
+    columns: [
+      :figures("Step"),
+      :words("Service"),
+      :words("Split by"),
+      :figures("Own cost"),
+      :figures("Received"),
+      :figures("Passed on"),
+    ],
+  }
+
+  for at, service in plan.services {
+    step = outcome.steps[at]
+    passed_on = if step.stranded > 0 { "no users" } else { money(step.shares.sum()) }
+    table.rows.push([
+      "{at + 1}",
+      service.name,
+      service.measure,
+      money(service.cost),
+      money(received_by(outcome, at)),
+      passed_on,
+    ])
+  }
+
+  var desk = Desk.new(plan)
+  desk.expect_table(table)
+  desk.expect_totals(plan)
+}
+
+test "the Projects screen has each charge, and the pools that nobody uses" (seed: u64) {
+  var rng = random.new(seed)
+  plan = any_plan(edit rng)
+  outcome = step_down(plan)
+  var table = Table {
+    columns: [
+      :words("Project"),
+      :figures("Share"),
+      :figures("Cap"),
+      :figures("Allocated"),
+      :figures("Uncovered"),
+    ],
+  }
+
+  for at, project in plan.projects {
+    charge = outcome.charges[at]
+    share = received_by(outcome, plan.services.size + at)
+    cap = project.cap.map(known => money(known.limit())) else "none"
+    table.rows.push([
+      project.name,
+      money(share),
+      cap,
+      money(charge.allocated),
+      money(charge.uncovered),
+    ])
+  }
+
+  var desk = Desk.new(plan)
+  screen = desk.press("2").replace("\n", " ")
+  desk.expect_table(table)
+  desk.expect_totals(plan)
+
+  var pools = List<Text>()
+  for at, step in outcome.steps {
+    if step.stranded > 0 {
+      pools.push("{plan.services[at].name} {money(step.stranded)}")
+    }
+  }
+
+  // There's room for six of them.
+  expect screen.contains("no users left: {pools.first_items(6).join("; ")}") == not pools.is_empty()
+}
+
+test "each step has every party's use, part and share" (seed: u64) {
+  var rng = random.new(seed)
+  plan = any_plan(edit rng)
+  outcome = step_down(plan)
+  at = rng.below(plan.services.size)
+  service = plan.services[at]
+  names = plan.names()
+  uses = names.map(name => (service.users.get(name) else 0).units)
+  whole = uses[at + 1..].sum()
+
+  var table = Table {
+    columns: [:words("Used by"), :figures("Use"), :figures("Part"), :figures("Receives")],
+  }
+
+  for row in 0..names.size {
+    party = (plan.services.size + row) % names.size
+    if party == at { continue }
+    part = if party < at or uses[party] == 0 {
+      "-"
+    } else {
+      "{(F64(100 * uses[party]) / F64(whole)).to_fixed(1)}%"
+    }
+
+    table.rows.push([
+      names[party],
+      count(uses[party]),
+      part,
+      money(outcome.steps[at].shares[party]),
+    ])
+  }
+
+  var desk = Desk.new(plan)
+  screen = desk.press("3" + right.repeat(at))
+  received = received_by(outcome, at)
+  expect screen.contains("Step {at + 1} of {plan.services.size}: {service.name} ")
+  expect screen.contains(
+    "\nOwn cost {money(service.cost)} + received {money(received)} = pool {money(service.cost + received)}\n"
+  )
+  desk.expect_table(table)
+  desk.expect_totals(plan)
+}
+
+test "a trace has each stop's figures, and where they began" (seed: u64) {
+  var rng = random.new(seed)
+  plan = any_plan(edit rng)
+  project = rng.below(plan.projects.size)
+  charge = step_down(plan).charges[project]
+  var desk = Desk.new(plan), tree = RouteTree.new(Frozen.of(Books.new(plan)), project)
+  screen = desk.press("2{down.repeat(project)}\r")
+  expect screen.contains("\n{plan.projects[project].name} (")
+  expect screen.contains(
+    "\nShare {money(charge.allocated + charge.uncovered)} = allocated {money(charge.allocated)} + uncovered {money(charge.uncovered)}\n"
+  )
+  if tree.rows.is_empty() { return }
+
+  for _ in 0..6 {
+    at = rng.below(tree.rows.size)
+    if tree.rows[at].kind is :closed {
+      tree.open(at)
+    } else if tree.rows[at].kind is :open {
+      tree.close(at)
+    }
+
+    _ = desk.press("{home}{down.repeat(at)}\r")
+  }
+
+  var stops = Table {
+    columns: [
+      :long_words("From"),
+      :long_words("For using"),
+      :figures("Allocated"),
+      :figures("Uncovered"),
+    ],
+  }
+
+  for row in tree.rows {
+    (name, basis) = stop_words(plan, row)
+    stops.rows.push([name, basis, money(row.charge().allocated), money(row.charge().uncovered)])
+  }
+
+  var origins = Table {
+    columns: [:words("Own cost of"), :figures("Allocated"), :figures("Uncovered")],
+  }
+
+  for at, origin in tree.origins {
+    origins.rows.push([plan.services[at].name, money(origin.allocated), money(origin.uncovered)])
+  }
+
+  desk.expect_table(stops)
+  _ = desk.press("\t")
+  desk.expect_table(origins)
+  desk.expect_totals(plan)
+}
+
+fn stop_words(plan: Plan, row: route_tree.Row) -> (Text, Text) {
+  indent = "  ".repeat(row.depth)
+  if row.kind is :own_cost { return ("{indent}· its own cost", "") }
+
+  service = plan.services[row.stop.pool]
+  uses = plan.names().map(name => (service.users.get(name) else 0).units)
+  marker = match row.kind {
+    :open => "▾"
+    :closed => "▸"
+    else => "·"
+  }
+
+  basis = "{count(uses[row.stop.to])} of {count(uses[row.stop.pool + 1..].sum())} {service.measure}"
+  ("{indent}{marker} {service.name}", basis)
+}

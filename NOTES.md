@@ -32,6 +32,8 @@
 - No two services or projects have the same name, even in different case.
 - A new service is emptied last, in the kept orders too. Deleting one also deletes its uses.
 - A kept order holds only the order, so it's always compared on today's figures.
+- If a comparison is too wide for the terminal, it leaves out the kept order's allocated amount, and
+  still shows the change.
 - Undo goes back as far as the start of the run.
 - A file that isn't a valid plan is left alone, and the program exits with 1.
 - If a save fails, the screen says so and the save is tried every 5 seconds. If something else has

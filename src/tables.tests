@@ -308,3 +308,156 @@ fn stop_words(plan: Plan, row: route_tree.Row) -> (Text, Text) {
   basis = "{count(uses[row.stop.to])} of {count(uses[row.stop.pool + 1..].sum())} {service.measure}"
   ("{indent}{marker} {service.name}", basis)
 }
+
+fn orders_table(kept: [Plan]) -> Table {
+  var table = Table {
+    columns: [:figures("#"), :long_words("Order"), :figures("Allocated"), :figures("Uncovered")],
+  }
+
+  for at, plan in kept {
+    whole = total(step_down(plan))
+    table.rows.push([
+      "{at + 1}",
+      plan.order().join(" → "),
+      money(whole.allocated),
+      money(whole.uncovered),
+    ])
+  }
+
+  table
+}
+
+// Each project's charge in the two orders, and then the pools with no users and the totals.
+fn side_by_side(plan: Plan, kept: Plan) -> List<(Text, Charge, Charge)> {
+  (now, then) = (step_down(plan), step_down(kept))
+  var rows = List.filled_by(
+    plan.projects.size,
+    at => (copy plan.projects[at].name, now.charges[at], then.charges[at]),
+  )
+  if stranded(now).uncovered + stranded(then).uncovered > 0 {
+    rows.push(("(no users)", stranded(now), stranded(then)))
+  }
+
+  rows + [("(total)", total(now), total(then))]
+}
+
+fn outcome_table(plan: Plan) -> Table {
+  Table {
+    columns: [:words("Project"), :figures("Allocated"), :figures("Uncovered")],
+    rows: side_by_side(plan, plan)
+      .map(((name, now, _)) => [copy name, money(now.allocated), money(now.uncovered)]),
+  }
+}
+
+fn comparison_table(plan: Plan, kept: Plan) -> Table {
+  var table = Table {
+    columns: [
+      :words("Project"),
+      :figures("Allocated"),
+      :figures("in kept"),
+      :figures("change"),
+      :figures("Uncovered"),
+      :figures("in kept"),
+    ],
+  }
+
+  for (name, now, then) in side_by_side(plan, kept) {
+    change = now.allocated - then.allocated
+    shown = if change == 0 {
+      "same"
+    } else {
+      "{if change > 0 { "+" } else { "-" }}{money(change.abs())}"
+    }
+
+    table.rows.push([
+      name,
+      money(now.allocated),
+      money(then.allocated),
+      shown,
+      money(now.uncovered),
+      money(then.uncovered),
+    ])
+  }
+
+  table
+}
+
+// Amounts in the millions may leave no room for the kept order's allocated amount.
+fn Desk.expect_comparison(edit self, plan: Plan, kept: Plan) {
+  var table = comparison_table(plan, kept)
+  if plan.services.sum(service => Usd(service.cost)) >= 1_000_000
+      and @press("").contains("Allocated change") {
+    table.columns.remove(2)
+    for edit row in table.rows { row.remove(2) }
+  }
+
+  @expect_table(table)
+}
+
+test "orders are compared on the Services and Compare screens" (seed: u64) {
+  var rng = random.new(seed)
+  var plan = any_plan(edit rng), kept = List<Plan>()
+  var desk = Desk.new(plan)
+  _ = desk.press("\t")
+  desk.expect_table(outcome_table(plan))
+
+  _ = desk.press("\t")
+  for _ in 0..3 {
+    if not kept.any(each => each.order() == plan.order()) { kept.push(plan) }
+    at = rng.below(plan.services.size)
+    moves = rng.below(plan.services.size - at)
+    _ = desk.press("k{home}{down.repeat(at)}{"]".repeat(moves)}")
+    for from in at..at + moves { plan.swap_services(from, from + 1) }
+  }
+
+  chosen = rng.below(kept.size)
+  _ = desk.press("4")
+  desk.expect_table(orders_table(kept))
+  expect desk.press("{down.repeat(chosen)}\t").contains("beside kept order {chosen + 1} ")
+  desk.expect_comparison(plan, kept[chosen])
+  desk.expect_totals(plan)
+
+  _ = desk.press("1\t")
+  desk.expect_comparison(plan, kept[chosen])
+
+  _ = desk.press("4\r")
+  expect desk.app.books.plan.services == kept[chosen].services
+  desk.expect_totals(kept[chosen])
+}
+
+test "the order of many services doesn't crowd out the comparison" {
+  var rng = random.new(0)
+  plan = drawn_plan(edit rng, 100, 2, 1000)
+  var desk = Desk.new(plan)
+  _ = desk.press("k4")
+  desk.expect_table(orders_table([plan]))
+  _ = desk.press("\t")
+  desk.expect_comparison(plan, plan)
+}
+
+// In the kept order Legal's pool has no users, and in the other it all goes to Payroll. So every
+// column has an amount in the hundreds of millions.
+test "the widest amounts leave room for names of eleven letters" {
+  var kept = Plan.new()
+  kept.add_service("Payroll", 400_000_000, "staff hours")
+  kept.add_service("Legal costs", limit - 400_000_000, "")
+  kept.add_project("Star charts", :amount(700_000_000))
+  kept.set_use(0, 2, 1)
+  kept.set_use(1, 0, 1)
+  var plan = copy kept
+  plan.swap_services(0, 1)
+
+  var desk = Desk.new(kept)
+  expect desk.press("k]\t")
+    .contains("Star charts 700,000,000.00 +300,000,000.00 299,999,999.99 0.00")
+  desk.expect_comparison(plan, kept)
+  expect desk.press("")
+    .contains("1 Legal costs 599,999,999.99 0.00 599,999,999.99\n2 Payroll staff hours")
+  expect desk.press("2")
+    .contains("Star charts 999,999,999.99 700,000,000.00 700,000,000.00 299,999,999.99")
+
+  // A wider terminal has room for every column.
+  desk.session.resize((100, 24))
+  _ = desk.press("4\t")
+  desk.expect_table(comparison_table(plan, kept))
+}

@@ -7,7 +7,7 @@ import ../stepdown { Charge, Outcome }
 import ./cells { figure, figure_column, money, shortfall }
 
 pub fn show(edit app: App) {
-  ui.text("Now: {app.books.plan.order().join(" → ")}")
+  ui.column(height: :at_most(3), () => ui.text("Now: {app.books.plan.order().join(" → ")}"))
   ui.panel("Kept orders", height: :percent(35), () => {
     if app.books.plan.kept_orders.is_empty() {
       ui.text(
@@ -88,32 +88,64 @@ pub fn outcomes(edit app: App) {
   is_comparing = not app.books.kept_outcomes.is_empty()
   rows =
     lines(app.books, if is_comparing { app.books.kept_outcomes[at] } else { app.books.outcome })
-  shown = Column.all.filter(column => is_comparing or not column.is_comparison)
-  columns = shown.map(column => {
-    if column is :name {
-      ui.TableColumn { title: column.title }
-    } else {
-      figure_column(column.title)
-    }
-  })
-
   title = if is_comparing { "Outcome now, beside kept order {at + 1}" } else { "Outcome" }
-  ui.panel(title, () => {
+  ui.panel(title, () => ui.with_size((room, _) => {
+    shown = columns_for(rows, is_comparing, room)
+    columns = shown.map(column => {
+      if column is :name {
+        ui.TableColumn { title: column.title }
+      } else {
+        ui.TableColumn { ..figure_column(column.title), width: :fixed(width(rows, column)) }
+      }
+    })
+
     selected = app.cursor.compared
     app.cursor.compared = ui.table_list("outcomes", columns, rows.size, selected, (row, column) => {
       cell(rows[row], shown[column])
     })
-  })
+  }))
+}
+
+// Names aren't cut shorter than this to make room for a column that can be done without.
+const name_width = 12
+
+// The kept order's allocated amount is the first to go, since the change says as much.
+fn columns_for(rows: [Line], is_comparing: Bool, room: Size) -> List<Column> {
+  wanted = Column.all.filter(column => is_comparing or not column.is_comparison)
+
+  // Each column is followed by a gap, or by the scroll bar.
+  needed = wanted.sum(column => width(rows, column) + 1)
+  wanted.filter(column => needed <= room or column is not :kept_allocated)
+}
+
+// No amount is larger than its total, which is last, but a change may be.
+fn width(rows: [Line], column: Column) -> Size {
+  widest = match column {
+    :name => return name_width
+    :change => rows.max_by(line => (line.now.allocated - line.kept.allocated).abs())
+    else => rows.last()
+  }
+
+  max(column.title.size, text(widest else panic("there's a total"), column).size + 1)
+}
+
+fn text(line: Line, column: Column) -> Text {
+  match column {
+    :name => line.name
+    :allocated => dollars(line.now.allocated)
+    :kept_allocated => dollars(line.kept.allocated)
+    :change => difference(line.now.allocated - line.kept.allocated)
+    :uncovered => dollars(line.now.uncovered)
+    :kept_uncovered => dollars(line.kept.uncovered)
+  }
 }
 
 fn cell(line: Line, column: Column) {
   match column {
     :name => ui.label(line.name)
-    :allocated => money(line.now.allocated)
-    :kept_allocated => money(line.kept.allocated, cells.muted)
-    :change => figure(difference(line.now.allocated - line.kept.allocated))
+    :allocated | :change => figure(text(line, column))
+    :kept_allocated | :kept_uncovered => figure(text(line, column), cells.muted)
     :uncovered => shortfall(line.now.uncovered)
-    :kept_uncovered => money(line.kept.uncovered, cells.muted)
   }
 }
 

@@ -1,0 +1,95 @@
+// Plan's claims say what each edit does. These tests check that the keys and forms make the edit
+// that was asked for, to the row that was selected.
+import random
+import ./desks { Desk, clear, down, right }
+import ./plans { Sketch, drawn_plan, office }
+import ./stepdown { step_down }
+
+fn any_plan(edit rng: random.Rng) -> Plan {
+  services = rng.between(1, 8)
+  projects = rng.between(1, 8)
+  var plan = drawn_plan(edit rng, services, projects, 999_999_999_999.99)
+  _ = plan.keep_order()
+  plan.swap_services(0, services - 1)
+  plan
+}
+
+test "a form that's entered as it was opened changes nothing" (sketch: Sketch) {
+  plan = sketch.plan()
+  for at in 0..plan.projects.size { expect Form.for_project(plan, at).applied_to(plan) == plan }
+  for at in 0..plan.services.size {
+    expect Form.for_service(plan, at).applied_to(plan) == plan
+    for party in 0..plan.names().size {
+      if party != at {
+        expect Form.for_use(plan, at, party).applied_to(plan) == plan
+      }
+    }
+  }
+}
+
+test "a change of name is made to the selected row, and moves no money in any order" (seed: u64) {
+  var rng = random.new(seed)
+  plan = any_plan(edit rng)
+  service = rng.below(plan.services.size)
+  project = rng.below(plan.projects.size)
+  var desk = Desk.new(plan)
+  _ = desk.press("{down.repeat(service)}e{clear}Wages\r2{down.repeat(project)}e{clear}Cells\r")
+
+  var names = plan.names()
+  names[service] = "Wages"
+  names[plan.services.size + project] = "Cells"
+  books = desk.app.books
+  expect books.plan.names() == names and books.outcome == step_down(plan)
+  expect books.kept_outcomes == [step_down(plan.in_kept_order(0))]
+}
+
+test "d deletes the selected row, and nothing else" (seed: u64) {
+  var rng = random.new(seed)
+  var plan = any_plan(edit rng)
+  service = rng.below(plan.services.size)
+  project = rng.below(plan.projects.size)
+  var desk = Desk.new(plan)
+  _ = desk.press("k{down.repeat(service)}d2{down.repeat(project)}d")
+
+  _ = plan.keep_order()
+  plan.remove_service(service)
+  plan.remove_project(project)
+  expect desk.app.books.plan == plan
+
+  plan.remove_kept_order(plan.kept_orders.size - 1)
+  _ = desk.press("4d")
+  expect desk.app.books.plan == plan
+}
+
+test "a use is entered for the selected row and step, and a blank one is none" (seed: u64) {
+  var rng = random.new(seed)
+  var plan = any_plan(edit rng)
+  service = rng.below(plan.services.size)
+  users = (plan.projects.map(project => project.name) + plan.order()).filter(
+    name => name != plan.services[service].name
+  )
+  row = rng.below(users.size)
+  is_blank = rng.below(2) == 0
+
+  var desk = Desk.new(plan)
+  screen = desk.press("3{right.repeat(service)}{down.repeat(row)}\r")
+  expect screen.contains("How much {users[row]} uses {plan.services[service].name} ")
+  _ = desk.press("{clear}{if is_blank { "" } else { "2.5" }}\r")
+
+  party = plan.names().find(users[row]) else panic("it's a party")
+  plan.set_use(service, party, if is_blank { 0 } else { 2.5 })
+  expect desk.app.books.plan == plan
+}
+
+test "whatever name and measure a form accepts are read back from the file" (
+  name: Text,
+  measure: Text,
+) {
+  var plan = office()
+  _ = plan.keep_order()
+  var form = Form.for_service(plan, 1)
+  form.fields[0].typed = name
+  form.fields[2].typed = measure
+  changed = form.applied_to(plan) catch _ { return }
+  expect Plan.from_json(changed.to_json()) == changed
+}

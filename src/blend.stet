@@ -89,12 +89,6 @@ pub proof fn piles_keep_their_order(piles: [Int], at: Int, fewer: Int, more: Int
   claim 0 <= from_pile(piles, at, fewer) <= from_pile(piles, at, more) <= piles[at]
 
   remainders_keep_their_order(piles, at, fewer, more)
-  portions_keep_their_order(
-    piles[at],
-    piles[at..].sum(),
-    left_for(piles, at, fewer),
-    left_for(piles, at, more),
-  )
 }
 
 proof fn remainders_keep_their_order(piles: [Int], at: Int, fewer: Int, more: Int) {
@@ -174,6 +168,7 @@ proof fn one_more_rounding(pile: Int, left: Int, rest: Int, count: Int, whole: I
   claim is_near(taken, count, pile, whole, error + 1)
   claim is_near(rest - taken, count, left - pile, whole, error + 1)
 
+  // The pile's portion and the remainder each have the earlier error and this rounding's.
   if left > 0 {
     errors_add_up(taken, pile, left, rest, count, whole, error)
     errors_add_up(rest - taken, left - pile, left, rest, count, whole, error)
@@ -193,13 +188,4 @@ proof fn errors_add_up(
   require is_near(rest, count, left, whole, error), is_near(taken, rest, part, left, 1)
 
   claim is_near(taken, count, part, whole, error + 1)
-
-  spec earlier = 2 * (rest * whole - count * left)
-  spec latest = 2 * (taken * left - rest * part)
-  spec both = 2 * (taken * whole - count * part)
-  prove both * left == latest * whole + earlier * part
-  prove -left * whole <= latest * whole <= left * whole
-  prove -error * whole * part <= earlier * part <= error * whole * part
-  prove error * whole * part <= error * whole * left
-  prove -(error + 1) * whole * left <= both * left <= (error + 1) * whole * left
 }

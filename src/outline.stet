@@ -34,14 +34,6 @@ pub proof fn flat_lines_add_up(lines: [Line], depth: Int) {
   require lines.all(line => line.depth == depth and not line.is_open)
 
   claim adds_up(lines)
-
-  prove every at in 0..lines.size {
-    every end in 0..=lines.size {
-      if is_branch(lines, at, end) { branch_adds_up(lines, at, end) }
-    }
-  } by {
-    prove if at + 1 < lines.size { lines[at + 1].depth == depth }
-  }
 }
 
 pub proof fn opening_adds_up(was: [Line], at: Int, head: Line, parts: [Line]) {
@@ -54,16 +46,7 @@ pub proof fn opening_adds_up(was: [Line], at: Int, head: Line, parts: [Line]) {
   claim adds_up(now) and total(now) == total(was)
 
   has_branch(was, at, at + 1)
-  spec branch = [head] + parts
-  prove every first in 0..branch.size {
-    every end in 0..=branch.size {
-      if is_branch(branch, first, end) { branch_adds_up(branch, first, end) }
-    }
-  } by {
-    prove if first + 1 < branch.size { branch[first + 1].depth == head.depth + 1 }
-  }
-
-  replacing_adds_up(was, at, at + 1, branch)
+  replacing_adds_up(was, at, at + 1, [head] + parts)
 }
 
 pub proof fn closing_adds_up(was: [Line], at: Int, end: Int, head: Line) {
@@ -73,7 +56,6 @@ pub proof fn closing_adds_up(was: [Line], at: Int, end: Int, head: Line) {
   spec now = was[..at] + [head] + was[end..]
   claim adds_up(now) and total(now) == total(was)
 
-  flat_lines_add_up([head], head.depth)
   replacing_adds_up(was, at, end, [head])
 }
 
@@ -128,29 +110,11 @@ proof fn replacing_keeps_branch(
 
   claim branch_adds_up(now, first, last)
 
-  spec after = at + branch.size
-  spec growth = after - end
-  prove every i in 0..at { was[i] == now[i] }
-  prove every i in 0..branch.size { branch[i] == now[at + i] }
-  prove every i in end..was.size { was[i] == now[i + growth] }
   prove now[at] == branch[0]
-  if last <= at {
-    prove is_branch(was, first, last)
-    prove now[first..last] == was[first..last]
-  } else if first < at {
-    prove last >= after
-    prove is_branch(was, first, last - growth)
-    prove branch_adds_up(was, at, end) and branch_adds_up(branch, 0, branch.size)
-    prove now[first..last] == was[first..at] + branch + was[end..last - growth]
-    prove total(was[first..last - growth])
-      == total(was[first..at]) + total(was[at..end]) + total(was[end..last - growth])
-  } else if first < after {
-    prove if after < now.size { now[after].depth <= now[first].depth }
-    prove last <= after
-    prove is_branch(branch, first - at, last - at)
-    prove now[first..last] == branch[first - at..last - at]
-  } else {
-    prove is_branch(was, first - growth, last - growth)
-    prove now[first..last] == was[first - growth..last - growth]
+
+  // Only one that's around it has different lines, and they have the same total.
+  if first < at < last {
+    spec was_last = last - (at + branch.size - end)
+    prove now[first..last] == was[first..at] + branch + was[end..was_last]
   }
 }

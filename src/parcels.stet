@@ -102,18 +102,7 @@ pub fn Flows.new(take books: Frozen<Books>) -> Flows {
 
   services = books.plan.services
   var held = List.filled(services.size + books.plan.projects.size, List.filled(services.size, 0))
-  for at, service in services {
-    invariant held.size == services.size + books.plan.projects.size
-    invariant every party, piles in held {
-      piles.size == services.size
-        and piles.sum() == (if party < at { services[party].cost.units } else { 0 })
-        and every origin, pile in piles {
-          pile == if origin == party < at { services[origin].cost.units } else { 0 }
-        }
-    }
-
-    held[at][at] = service.cost.units
-  }
+  for at, service in services { held[at][at] = service.cost.units }
 
   for at, step in books.outcome.steps {
     invariant is_held_after(at, held, books)
@@ -319,9 +308,6 @@ fn Flows.spans_at_sources(
 
   sizes = transfers.map(spans => spans[origin].size())
   prove sizes == arrivals(@held, @books.outcome.steps, transfers.size, parcel.holder, origin)
-  prove every pool in 0..transfers.size {
-    (parcel.route + [pool])[..parcel.route.size] == parcel.route
-  }
 
   parts = unblend(sizes, parcel.spans[origin])
   List.filled_by(parts.size, pool => {
@@ -345,7 +331,6 @@ fn Flows.transfer(self, pool: Size, party: Size) -> List<Span> {
 
   claim @is_transfer(result, pool, party)
 
-  proof pool_covers_its_shares(self, pool)
   shares = @books.outcome.steps[pool].shares
   start = shares[..party].sum().units
   unblend(@held[pool], Span { start, end: start + shares[party].units })

@@ -145,6 +145,9 @@ pub fn Plan.add_service(edit self, name: Str, cost: Amount, measure: Str) {
   @check_name(name)
   @services.push(Service { name, cost, measure })
   for edit order in @kept_orders { order.push(name) }
+
+  // Without this step, the proof that users are still known takes a long search.
+  prove every at, service in old @services { @services[at].name == service.name }
 }
 
 pub fn Plan.change_service(edit self, at: Size, name: Str, cost: Amount, measure: Str) {
@@ -270,6 +273,7 @@ fn forget_user(edit services: List<Service>, name: Str) {
   for edit service in services { _ = service.users.swap_remove(name) }
 }
 
+// That one use is under its new name, and all else is as it was.
 spec fn has_user_renamed(was: Service, now: Service, from: Str, to: Str) -> Bool {
   differ_only_in_users(was, now)
     and now.users.get(to) == (was.users.get(from) else was.users.get(to))
@@ -364,6 +368,7 @@ pub fn Plan.in_kept_order(self, at: Size) -> Plan {
   Plan { services, projects: @projects, kept_orders: @kept_orders }
 }
 
+// Services are told apart by their names, so having each name once is having each service once.
 proof fn same_names_same_services(chosen: [Service], all: [Service]) {
   require all.all_distinct(service => service.name)
   require every service in chosen { all.any(other => identical(other, service)) }
@@ -421,7 +426,6 @@ fn Saved.flaw(self) -> Text? {
   prove have_distinct_names(@services, @projects)
 
   if flaw_in_users(@services, names) is some(reason) { return reason }
-  prove every name in names { is_party(name, @services, @projects) }
 
   in_order = services.sorted()
   if @kept_orders.any(order => order.sorted() != in_order) {
@@ -437,7 +441,6 @@ fn flaw_in_names(names: [Text]) -> Text? {
   var keys = Set<Text>()
   for at, name in names {
     invariant every earlier in 0..at { keys.has(unicode.name_key(names[earlier])) }
-    invariant names[..at].all_distinct(each => unicode.name_key(each))
 
     key = unicode.name_key(name)
     if key.is_empty() { return "a name is blank" }

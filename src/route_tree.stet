@@ -177,12 +177,7 @@ pub fn RouteTree.close(edit self, at: Size) {
   require at < @rows.size and @rows[at].kind is :open
 
   var end = at + 1
-  while end < @rows.size and @rows[end].depth > @rows[at].depth {
-    invariant at < end <= @rows.size
-      and every under in at + 1..end { @rows[under].depth > @rows[at].depth }
-
-    end += 1
-  }
+  while end < @rows.size and @rows[end].depth > @rows[at].depth { end += 1 }
 
   spec was = @rows
   @rows.remove_range(at + 1, end)
@@ -193,7 +188,6 @@ pub fn RouteTree.close(edit self, at: Size) {
   } by {
     spec before = lines(was, column)
     outline.closing_adds_up(before, at, end, @rows[at].line(column))
-    prove lines(@rows, column) == before[..at] + [@rows[at].line(column)] + before[end..]
   }
 }
 
@@ -221,6 +215,7 @@ pub proof fn no_cent_is_shown_twice(mine: RouteTree, theirs: RouteTree, a: Size,
       and have_no_cent_in_common(my.uncovered, their.uncovered)
   }
 
+  // The allocated and uncovered cents are different parts of one share.
   parcels.no_cent_takes_two_routes(mine.flows, my.allocated, my.uncovered)
   if mine.project != theirs.project or my.allocated.route != their.allocated.route {
     parcels.no_cent_takes_two_routes(mine.flows, my.allocated, their.allocated)

@@ -59,8 +59,6 @@ proof fn pool_covers_its_shares(flows: Flows, pool: Int) {
   require 0 <= pool < steps.size
 
   claim steps[pool].shares.sum().units <= flows.held[pool].sum()
-
-  prove received(steps[pool..], pool) == 0
 }
 
 proof fn totals_follow_from_origins(parcel: Parcel, sources: [Parcel]) {
@@ -138,7 +136,6 @@ proof fn stop_keeps_order(flows: Flows, pool: Int, to: Int, origin: Int, fewer: 
   pool_covers_its_shares(flows, pool)
   transfer_is_within_pool(flows.held[pool], steps[pool].shares, to, origin)
   prove every each in 0..pools { piles[each] >= 0 } by {
-    pool_covers_its_shares(flows, each)
     transfer_is_within_pool(flows.held[each], steps[each].shares, to, origin)
   }
 
@@ -154,7 +151,6 @@ proof fn transfers_keep_order(flows: Flows, pool: Int, first: Int, second: Int, 
   claim passed_before(flows.held[pool], shares, first + 1, origin)
     <= passed_before(flows.held[pool], shares, second, origin)
 
-  pool_covers_its_shares(flows, pool)
   blend.piles_keep_their_order(
     flows.held[pool],
     origin,
@@ -195,7 +191,6 @@ proof fn routes_stay_apart(
     return
   }
 
-  prove a.size >= 2 and b.size >= 2
   spec pool = a[a.size - 1]
   spec a_to = a[a.size - 2]
   spec b_to = b[b.size - 2]

@@ -25,6 +25,7 @@ const retry_interval = 5s
 
 // The only way that a file is written is by a save that first checks that it hasn't changed.
 claim never uses files except [file_changes.snapshot, file_changes.Snapshot.replace_if_unchanged]
+claim never uses file_changes.Snapshot.replace_if_unchanged except [PlanFile.save]
 
 type State { app: App, file: PlanFile }
 

@@ -25,7 +25,7 @@
   services in their order, and then to the projects in the order that they were added.
 - A trace's rows always add up exactly, so one may be a few cents from what a calculator gives. The gap
   grows with the number of services, and is at most two cents for each.
-- A trace leaves out a route that carries less than a cent.
+- A trace leaves out a route whose amount is rounded to nothing.
 - Costs and caps run from 0 to 999,999,999,999.99, rates to 999.99%, and uses to 999,999,999.9999. A
   figure with more places is refused, not rounded. There are no negative costs.
 - A blank cap means no cap, and a cap of 0 means that the grant pays nothing.
@@ -34,6 +34,8 @@
 - A kept order holds only the order, so it's always compared on today's figures.
 - If a comparison is too wide for the terminal, it leaves out the kept order's allocated amount, and
   still shows the change.
+- The present order above a comparison, and the list of pools with no users, are cut short after three
+  lines. The Services screen has them all.
 - Undo goes back as far as the start of the run.
 - A file that isn't a valid plan is left alone, and the program exits with 1.
 - If a save fails, the screen says so and the save is tried every 5 seconds. If something else has

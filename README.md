@@ -45,16 +45,47 @@ For every plan, in any order:
 - No grant is charged beyond its cap, and nothing of its share is uncovered until it reaches that cap.
 - A project's allocated and uncovered amounts add up to just what the pools passed to it, and the other
   grants' caps make no difference to either.
-- The outcome that's held for the present order is never out of date.
+- The outcome that's held for the present order, and for each kept order, is that of today's figures in
+  that order.
 
-Overflow is checked at run time, and would take thousands of services at the largest cost.
+For every trace, whichever stops are open:
+
+- Its rows add up to the project's allocated and uncovered amounts, and so does the list of where they
+  began. The rows under an open stop add up to that stop.
+- At any pool, no cent is in two projects' traces, or is both allocated and uncovered, or reaches a
+  project by two routes.
+
+For every edit, and every file that's accepted:
+
+- No two services or projects have the same name, every user of a service is a project or another
+  service, and each kept order has each service once. A library says which names count as the same.
+- Moving a pool, or going back to a kept order, leaves every cost, use and cap as it was.
+- Adding, changing, renaming or deleting a service or a project leaves everyone else's costs, uses and
+  caps alone, and setting a use changes just that one. A new name inherits no uses.
+- A name is refused only if it's blank or taken, and then the plan doesn't change.
+- Each change is recorded for undo, and undo brings back the plan from just before it.
+- Only a save writes a file. It writes the plan that it's given, and only asks to replace what this run
+  has read or tried to write.
+
+The proofs stop at the plan and its figures. They don't cover the keys, the screens or the file's format.
+
+## What's checked at run time
+
+- That the file hasn't changed, just before each save. Another kind of program that wrote it in the
+  instant after that check wouldn't be noticed.
+- Overflow, which would take thousands of services at the largest cost, and that a selected row exists.
+  The proofs are about the calls that pass these checks.
 
 ## What's only tested
 
-- Tracing. Dividing an amount among its sources is proved to lose no cent, and to take no more from a
-  source than it has. That all the routes together account for each cent of each cost once is tested.
+- That each figure in a trace is within two cents for each service of what a calculator gives, on plans
+  of up to 40 services. Only a single blend of a pool's sources is proved to be near its proportions.
+- That the list of where a charge began agrees with the ends of its routes, service by service.
 - Who gets an odd cent, against a slow model.
-- Reading what's typed, editing the plan, kept orders, undo, and all that's drawn on the screen.
+- Reading what's typed, and that each key and form makes the right edit to the selected row.
+- The screens. Every table is read at 80 by 24 by row and by column, on random plans of up to 10 services
+  and 20 projects that cost under a billion.
+- That each change is saved at once, and that the file reads back as the same plan.
 - Saving, including a power cut, a failing disk and two copies of the program on one file.
 - The built program, on 100 services and 1,000 projects with costs and uses at their limits.
 
@@ -64,7 +95,8 @@ Overflow is checked at run time, and would take thousands of services at the lar
 |-|-|
 | figures, plan | What the treasurer enters |
 | stepdown, books | The step-down method and its rules, and a plan with its outcomes |
-| parcels, route_tree | Following a charge back |
+| blend, parcels, route_tree | Following a charge back |
+| outline, proofs/ | What only the proofs about tracing use |
 | app, form | The state of the interface, and its forms |
 | view, screens/ | The screens and their keys |
 | main, plan_file | Starting, loading and saving |

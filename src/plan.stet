@@ -211,6 +211,11 @@ pub fn Plan.remove_service(edit self, at: Size) {
   forget_user(edit @services, name)
   for edit order in @kept_orders { order.retain(other => other != name) }
   @services.remove(at)
+
+  // Every other service is still there, so its uses still have a known user.
+  prove every was, service in old @services {
+    was == at or @services[if was < at { was } else { was - 1 }].name == service.name
+  }
 }
 
 pub fn Plan.add_project(edit self, name: Str, cap: Cap?) {

@@ -93,3 +93,11 @@ test "whatever name and measure a form accepts are read back from the file" (
   changed = form.applied_to(plan) catch _ { return }
   expect Plan.from_json(changed.to_json()) == changed
 }
+
+test "d deletes nothing while the highlighted row is a project in the outcome" {
+  var desk = Desk.new(office())
+  _ = desk.press(each("k", "k4"))
+  plan = copy desk.app.books.plan
+  _ = desk.press("\t{down}d")
+  expect desk.app.books.plan == plan
+}

@@ -1,5 +1,6 @@
 // The program's screens, for the other tests to type into. A Session runs a view with no terminal.
 import extra/term_ui as ui
+import extra/tui
 import ./app { App }
 import ./plan { Plan }
 import ./view
@@ -12,6 +13,8 @@ pub const home = "\x1b[H"
 pub const escape = "\x1b"
 pub const clear = "\x15"
 
+pub fn click(column: Int, row: Int) -> Text { "\x1b[<0;{column + 1};{row + 1}M" }
+
 // An app, and the terminal that it's drawn on.
 pub data Desk { app: App, session: ui.Session }
 
@@ -19,11 +22,19 @@ pub fn Desk.new(take plan: Plan) -> Desk {
   Desk { app: App.new(plan), session: ui.Session.new((80, 24)) }
 }
 
-// Types the keys, and returns the screen as it's drawn.
-pub fn Desk.draw_after(edit self, keys: Str) -> Text {
+fn Desk.frame_after(edit self, keys: Str) -> tui.Frame {
   @session.send_keys(keys)
   edit app = @app
-  @session.render((edit provider) => with ui.View = edit provider { view.show(edit app) }).text()
+  @session.render((edit provider) => with ui.View = edit provider { view.show(edit app) })
+}
+
+// Types the keys, and returns the screen as it's drawn.
+pub fn Desk.draw_after(edit self, keys: Str) -> Text { @frame_after(keys).text() }
+
+// Types the keys, and returns the highlighted row with single spaces between its words.
+pub fn Desk.row_after(edit self, keys: Str) -> Text {
+  below_tabs = ui.highlighted_text(@frame_after(keys)).cut('\n').1 else ""
+  below_tabs.words().list().join(" ")
 }
 
 // Types the keys, and returns the screen with single spaces between its words.

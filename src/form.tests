@@ -1,7 +1,8 @@
 // Plan's claims say what each edit does. These tests check that the keys and forms make the edit
 // that was asked for, to the row that was selected.
 import random
-import ./desks { Desk, clear, down, right }
+import ./app { App }
+import ./desks { Desk, clear, click, down, escape, left, right, up }
 import ./plans { Sketch, drawn_plan, office }
 import ./stepdown { step_down }
 
@@ -100,4 +101,39 @@ test "d deletes nothing while the highlighted row is a project in the outcome" {
   plan = copy desk.app.books.plan
   _ = desk.press("\t{down}d")
   expect desk.app.books.plan == plan
+}
+
+// How the row begins that a key has deleted, moved, opened or put to use, going by what changed.
+fn row_acted_on(before: App, after: App) -> Text? {
+  (was, now) = (before.books.plan, after.books.plan)
+  cursor = before.cursor
+  subject = after.form?.subject
+  if subject is some(:use(_, party)) { return "{was.names()[party]} " }
+  if before.tracing is some(earlier) and after.tracing is some(later) {
+    if earlier.tree.rows.size < later.tree.rows.size { return "▸ " }
+    if earlier.tree.rows.size > later.tree.rows.size { return "▾ " }
+  }
+
+  if subject is some(:project(_)) or now.projects != was.projects {
+    return "{was.projects[cursor.project].name} "
+  }
+
+  if subject is none and now == was { return none }
+  if cursor.screen is :compare { return "{cursor.kept_order + 1} " }
+  "{cursor.service + 1} {was.services[cursor.service].name} "
+}
+
+test "wherever Tab and the mouse have been, a key only acts on the highlighted row" (seed: u64) {
+  var rng = random.new(seed)
+  var desk = Desk.new(any_plan(edit rng))
+  desk.session.resize((120, 24))  // These plans' amounts need the room.
+  _ = desk.press(["1", "2", "2\r", "3", "4"][rng.below(5)])
+  for _ in 0..12 {
+    moves: List<Text> = ["", "\t", up, down, click(rng.below(120), rng.below(24))]
+    row = desk.row_after(moves[rng.below(moves.size)])
+    before = copy desk.app
+    _ = desk.press(["d", "e", "[", "]", "\r", left, right][rng.below(7)])
+    if row_acted_on(before, desk.app) is some(start) { expect row.starts_with(start) }
+    if desk.app.form is not none { _ = desk.press(escape) }
+  }
 }

@@ -21,7 +21,8 @@ than 11 letters may then be cut short, and so may any that's deep in a trace.
 | `3` | Use and steps | Left and Right go through the steps. Enter sets how much the selected project or service uses that step's service. |
 | `4` | Compare | Up and Down choose a kept order to set beside the present one. Enter goes back to it, and `d` deletes it. |
 
-Up and Down select a row, Tab moves between two lists, `u` undoes a change and `q` quits.
+Up and Down select a row, Tab moves between two lists, `u` undoes a change and `q` quits. A key that acts
+on a row only works while that row's list has the highlight.
 
 With the sample, press `k` and then `]` twice: emptying Payroll last brings the uncovered total down from
 14,350.77 to 9,851.33, and charges StarFit 5,297.12 more. To see why, press `2` and Enter. Right opens a
@@ -82,7 +83,7 @@ The proofs stop at the plan and its figures. They don't cover the keys, the scre
   of up to 40 services. Only a single blend of a pool's sources is proved to be near its proportions.
 - That the list of where a charge began agrees with the ends of its routes, service by service.
 - Who gets an odd cent, against a slow model.
-- Reading what's typed, and that each key and form makes the right edit to the selected row.
+- Reading what's typed, and that each key and form makes the right edit to the highlighted row.
 - The screens. Every table is read at 80 by 24 by row and by column, on random plans of up to 10 services
   and 20 projects that cost under a billion.
 - That each change is saved at once, and that the file reads back as the same plan.

@@ -20,7 +20,7 @@ pub fn show(edit app: App) {
 
   outcomes(edit app)
 
-  if app.books.plan.kept_orders.is_empty() { return }
+  if app.books.plan.kept_orders.is_empty() or not ui.has_focus("orders") { return }
   if ui.is_pressed(:enter, help: "use this order") { app.use_kept_order() }
   if ui.is_pressed(:char('d'), help: "delete") { app.remove_kept_order() }
 }

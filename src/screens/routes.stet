@@ -17,9 +17,11 @@ pub fn show(edit app: App) {
     ui.panel("How it got here, from the last stop back", () => stops(app.books, edit tracing))
     origins(app.books, edit tracing)
 
-    if ui.is_pressed(:right, help: "open a stop") { tracing.go_deeper() }
-    if ui.is_pressed(:left, help: "close") { tracing.go_back() }
-    if ui.is_pressed(:enter) { tracing.toggle() }
+    if ui.has_focus("stops") {
+      if ui.is_pressed(:right, help: "open a stop") { tracing.go_deeper() }
+      if ui.is_pressed(:left, help: "close") { tracing.go_back() }
+      if ui.is_pressed(:enter) { tracing.toggle() }
+    }
   }
 
   if ui.is_pressed(:escape, help: "back") { app.tracing = none }

@@ -18,6 +18,11 @@ pub fn show(edit app: App) {
 
   if ui.is_pressed(:char('a'), help: "add") { app.form = Form.for_service(app.books.plan, none) }
   if app.books.plan.services.is_empty() { return }
+  if ui.has_focus("services") { row_keys(edit app) }
+  if ui.is_pressed(:char('k'), help: "keep order") { app.keep_order() }
+}
+
+fn row_keys(edit app: App) {
   if ui.is_pressed(:char('e'), help: "edit") {
     app.form = Form.for_service(app.books.plan, app.cursor.service)
   }
@@ -25,7 +30,6 @@ pub fn show(edit app: App) {
   if ui.is_pressed(:char('d'), help: "delete") { app.remove_service() }
   if ui.is_pressed(:char('['), help: "earlier") { app.move_service(-1) }
   if ui.is_pressed(:char(']'), help: "later") { app.move_service(1) }
-  if ui.is_pressed(:char('k'), help: "keep order") { app.keep_order() }
 }
 
 fn pools(edit app: App) {

@@ -63,3 +63,13 @@ test "figures that can't be saved are printed at the end" {
   expect main() == 1
   expect Stdout.out.contains("Not saved") and Stdout.out.contains(`"cost": 900.00`)
 }
+
+test "Alt-D in a form doesn't delete the service" {
+  run_as_written()
+  Fs.files["plan.json"] = office().to_json().into_bytes()
+  Stdin.after(1s, "e")
+  Stdin.after(2s, "\x1bd")
+  Stdin.after(3s, "\x03")
+  _ = main()
+  expect PlanFile.open("plan.json").saved.order() == office().order()
+}

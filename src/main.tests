@@ -73,3 +73,19 @@ test "Alt-D in a form doesn't delete the service" {
   _ = main()
   expect PlanFile.open("plan.json").saved.order() == office().order()
 }
+
+test "no key with Alt closes a form or changes the plan" {
+  run_as_written()
+  Fs.files["plan.json"] = office().to_json().into_bytes()
+  with_alt: [u8; 2] = [0x1b, u8(each(32..128))]
+  Stdin.after(1s, with_alt)
+  Stdin.after(2s, "aRent\t75\t")
+  Stdin.after(3s, with_alt)
+  Stdin.after(4s, "\r")
+  Stdin.after(5s, "q")
+  expect main() == 0
+
+  var expected = office()
+  expected.add_service("Rent", 75, "")
+  expect PlanFile.open("plan.json").saved.value == expected
+}

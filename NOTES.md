@@ -36,6 +36,7 @@
   still shows the change.
 - The present order above a comparison, and the list of pools with no users, are cut short after three
   lines. The Services screen has them all.
+- A key that comes within 50 ms of Esc is read as Alt and that key, which only a form's fields act on.
 - Undo goes back as far as the start of the run.
 - A file that isn't a valid plan is left alone, and the program exits with 1.
 - If a save fails, the screen says so and the save is tried every 5 seconds. If something else has

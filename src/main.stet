@@ -46,10 +46,8 @@ fn describe(failure: io.Error) -> Text {
 // Takes over the terminal, runs the view until it ends, and then puts the terminal back. Returns
 // the exit code.
 fn run_on_screen(path: Path, edit state: State) -> u8 {
-  // There are no Alt keys here, and without them a quick key after Esc isn't lost.
-  options = ui.Options { uses_alt: false }
   (ending, received) = terminal.full_screen(time_to_stop, screen => with ScreenIo = screen.io() {
-    ui.run(edit state, options, (edit draft, edit provider) => with ui.View = edit provider {
+    ui.run(edit state, (edit draft, edit provider) => with ui.View = edit provider {
       view.show(edit draft.app)
       autosave(path, edit draft)
     })

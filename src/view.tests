@@ -207,3 +207,8 @@ test "each screen can be drawn at any size" (columns: u8, rows: u8) {
   desk.session.resize((Int(columns), Int(rows)))
   for keys in ["k", "2", "\r\r", "3", "4", "1a"] { _ = desk.press(keys) }
 }
+
+test "a point typed for a comma doesn't turn 48,000 into 48" {
+  var desk = Desk.new(Plan.new())
+  expect desk.press("aPayroll\t48.000\r").contains("Enter dollars and cents")
+}

@@ -31,3 +31,16 @@ test "a use has up to four places" {
 }
 
 test "a use reads back as it's shown" (usage: Usage) { expect read_usage(quantity(usage)) == usage }
+
+test "a figure is read if it has no more places than its kind, whatever their digits" (
+  whole: u8,
+  digits: u16,
+) {
+  places = each(1..=6)
+  fraction = each("000000", "500000", Int(digits).zero_pad(6))
+  typed = "{whole}.{fraction.first_bytes(places)}"
+  expect (read_amount(typed) is not none) == (places <= 2)
+  expect (read_cap(each("{typed}", "{typed}% of 100", "10% of {typed}")) is not none)
+    == (places <= 2)
+  expect (read_usage(typed) is not none) == (places <= 4)
+}

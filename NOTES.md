@@ -27,7 +27,7 @@
   grows with the number of services, and is at most two cents for each.
 - A trace leaves out a route whose amount is rounded to nothing.
 - Costs and caps run from 0 to 999,999,999,999.99, rates to 999.99%, and uses to 999,999,999.9999. A
-  figure with more places is refused, not rounded. There are no negative costs.
+  figure that's typed with more places is refused, even if they're zeros. There are no negative costs.
 - A blank cap means no cap, and a cap of 0 means that the grant pays nothing.
 - No two services or projects have the same name, even in different case.
 - A new service is emptied last, in the kept orders too. Deleting one also deletes its uses.

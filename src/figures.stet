@@ -38,14 +38,13 @@ pub fn Cap.text(self) -> Text {
 // Reads "5,000" or "10% of 80,000".
 pub fn read_cap(text: Str) -> Cap? {
   (number, some(rest)) = text.cut('%') else return :amount(try read_amount(text))
-  percent = try Percent.of(try Hundredths.read(try plain_digits(number.trim())))
+  percent = try Percent.of(try read_number<Hundredths>(number.trim()))
   :rate(Rate { percent, base: try read_amount(try rest.trim().strip_prefix("of")) })
 }
 
 // Reads dollars and cents, such as "$1,250.50".
 pub fn read_amount(text: Str) -> Amount? {
-  digits = try plain_digits(text.trim().trim_prefix("$"))
-  Amount.of(try Usd.read(digits))
+  Amount.of(try read_number<Usd>(text.trim().trim_prefix("$")))
 }
 
 pub fn dollars(amount: Usd) -> Text { amount.text().with_commas() }
@@ -54,17 +53,15 @@ pub fn dollars(amount: Usd) -> Text { amount.text().with_commas() }
 pub type Quantity = Decimal(4)
 pub type Usage = Quantity where 0 <= it <= 999_999_999.9999
 
-pub fn read_usage(text: Str) -> Usage? {
-  Usage.of(try Quantity.read(try plain_digits(text.trim())))
-}
+pub fn read_usage(text: Str) -> Usage? { Usage.of(try read_number<Quantity>(text.trim())) }
 
 pub fn quantity(count: Quantity) -> Text { count.text().without_trailing_zeros().with_commas() }
 
-// Removes the commas between thousands. A comma anywhere else is refused, since "1,50" may have
-// been meant as one and a half.
-fn plain_digits(text: Str) -> Text? {
+// A comma is refused unless it's between thousands, since "1,50" may have been meant as one and a
+// half. So are extra places, even zeros, since "48.000" may have been meant as thousands.
+fn read_number<D: Decimal>(text: Str) -> D? {
   (whole, fraction) = text.cut('.')
-  if fraction is some(places) and not is_digits(places) { return none }
+  if fraction is some(places) and (not is_digits(places) or places.size > D.places) { return none }
 
   groups = whole.split(',').list()
   if not groups.all(group => is_digits(group)) { return none }
@@ -73,7 +70,7 @@ fn plain_digits(text: Str) -> Text? {
     if groups[1..].any(group => group.size != 3) { return none }
   }
 
-  text.replace(",", "")
+  D.read(text.replace(",", ""))
 }
 
 fn is_digits(text: Str) -> Bool { text.bytes.all(byte => byte.is_digit()) }

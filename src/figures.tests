@@ -1,5 +1,5 @@
 test "an amount may have a dollar sign, commas and cents" {
-  expect read_amount(each("1250.5", " $1,250.50 ", "1,250.500")) == 1250.50
+  expect read_amount(each("1250.5", " $1,250.50 ", "1,250.50")) == 1250.50
   expect read_amount(".5") == 0.50
   expect read_amount("0") == 0
   expect read_amount("999,999,999,999.99") == 999_999_999_999.99
@@ -7,7 +7,8 @@ test "an amount may have a dollar sign, commas and cents" {
 
 test "an amount is never rounded or guessed at" {
   expect read_amount(each("", ".", "$", "-1", "+1", "1e3", "1.005", "1 000", "1.2.3")) is none
-  expect read_amount(each("1,50", "0,500", ",500", "1,", "1234,567", "1.250,50")) is none
+  expect read_amount(each("1,50", "0,500", ",500", "1,", "1,250.500", "1234,567", "1.250,50"))
+    is none
   expect read_amount(each("1,000,000,000,000", "99999999999999999999999")) is none
 }
 

@@ -81,3 +81,13 @@ test "a save that fails at any point isn't taken for someone else's change" with
     expect is_saved("Payroll") and is_saved("Legal")
   })
 }
+
+test "figures that are overwritten after their last save are printed at the end" with scenarios {
+  scenarios.run(main.main, autostart: false, () => {
+    program = start()
+    press(program, "aPayroll\t900\r", "Costs 900.00")
+    scenarios.write_file("plan.json", `{"services": [], "projects": []}`)
+    program.type_text("q")
+    expect program.wait_for_exit(1s) == 1 and program.terminal_output().contains(`"cost": 900.00`)
+  })
+}

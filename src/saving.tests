@@ -2,6 +2,7 @@
 import extra/tui
 import server/scenarios { HostProcess, becomes_true, read_file, start_command }
 import ./main
+import ./plan { Plan }
 
 fn start() -> HostProcess {
   program = start_command("plan.json", has_terminal: true)
@@ -89,5 +90,44 @@ test "figures that are overwritten after their last save are printed at the end"
     scenarios.write_file("plan.json", `{"services": [], "projects": []}`)
     program.type_text("q")
     expect program.wait_for_exit(1s) == 1 and program.terminal_output().contains(`"cost": 900.00`)
+  })
+}
+
+type Happening = entry | overwrite | removal
+
+test "what was entered ends up in the file or is printed, whoever else uses the file"
+    with scenarios {
+  run_as_written()
+  happenings = List.filled_by(each(0..=3), _ => each(Happening.all))
+  scenarios.run(main.main, autostart: false, () => {
+    var entered = Plan.new(), theirs: Text? = none
+    scenarios.write_file("plan.json", entered.to_json())
+    program = start()
+    for at, happening in happenings {
+      match happening {
+        :entry => {
+          entered.add_service("Mine{at}", 1, "")
+          press(program, "aMine{at}\t1\r", "Costs {entered.services.size}.00")
+        }
+        :overwrite => {
+          text = "theirs {at}"
+          scenarios.write_file("plan.json", text)
+          theirs = text
+        }
+        :removal => {
+          scenarios.remove_file("plan.json")
+          theirs = none
+        }
+      }
+    }
+
+    program.type_text("q")
+    exit_code = program.wait_for_exit(1s)
+    is_alone = happenings.all(happening => happening is :entry)
+    expect read_file("plan.json") == if is_alone { entered.to_json() } else { theirs }
+
+    is_at_risk = not is_alone and happenings.has(:entry)
+    expect exit_code == if is_at_risk { 1 } else { 0 }
+    expect program.terminal_output().replace("\r", "").contains(entered.to_json()) == is_at_risk
   })
 }

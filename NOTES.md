@@ -40,5 +40,6 @@
 - Undo goes back as far as the start of the run.
 - A file that isn't a valid plan is left alone, and the program exits with 1.
 - If a save fails, the screen says so and the save is tried every 5 seconds. If something else has
-  changed the file, it's never overwritten. Figures that are still unsaved at the end are printed, and
-  the program exits with 1.
+  changed the file, it's never overwritten.
+- At the end of a run that changed anything, if the figures are unsaved, or the file has been changed or
+  removed since they were saved, they're printed and the program exits with 1.

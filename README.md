@@ -73,7 +73,7 @@ The proofs stop at the plan and its figures. They don't cover the keys, the scre
 ## What's checked at run time
 
 - That the file hasn't changed, just before each save. Another kind of program that wrote it in the
-  instant after that check wouldn't be noticed.
+  instant after that check wouldn't be noticed. It's checked again at the end of a run that changed it.
 - Overflow, which would take thousands of services at the largest cost, and that a selected row exists.
   The proofs are about the calls that pass these checks.
 

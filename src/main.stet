@@ -39,6 +39,12 @@ fn autosave(path: Path, edit state: State) {
   state.file.save(path, state.app.books.plan) catch e { state.app.save_problem = describe(e) }
 }
 
+// If the file has changed since this run's last save, its work may be nowhere else.
+fn save_at_end(path: Path, edit state: State) {
+  state.file.save(path, state.app.books.plan)
+  if state.app.revision > 0 { state.file.check_unchanged(path) }
+}
+
 fn describe(failure: io.Error) -> Text {
   if failure.reason is :changed { "something else has changed the file" } else { "{failure}" }
 }
@@ -76,9 +82,9 @@ fn main() -> u8 {
   var state = State { app: App.new(file.saved.value), file }
   exit_code = run_on_screen(path, edit state) catch e { report("can't use the terminal: {e}") }
 
-  state.file.save(path, state.app.books.plan) catch e {
+  save_at_end(path, edit state) catch e {
     Console.print(state.app.books.plan.to_json())
-    return report("not saved, so the figures are printed above: {describe(e)}")
+    return report("the figures may not be in the file, so they're printed above: {describe(e)}")
   }
 
   exit_code

@@ -1,5 +1,6 @@
 // The file that holds the plan.
 import file_changes { Snapshot }
+import io
 import ./plan { Plan }
 
 pub type PlanFile {
@@ -60,4 +61,9 @@ pub fn PlanFile.save(edit self, path: Path, plan: Plan) {
   @unconfirmed = none
   @seen = written
   @saved = Frozen.of(plan)
+}
+
+// Fails if something else has changed or removed the file since it was last read or written.
+pub fn PlanFile.check_unchanged(self, path: Path) {
+  if file_changes.snapshot(path).bytes != @seen.bytes { fail io.error(path, :changed) }
 }

@@ -212,3 +212,16 @@ test "a point typed for a comma doesn't turn 48,000 into 48" {
   var desk = Desk.new(Plan.new())
   expect desk.press("aPayroll\t48.000\r").contains("Enter dollars and cents")
 }
+
+test "the last stop of a long route still has its name" {
+  var plan = Plan.new()
+  for at in 0..20 { plan.add_service("Office{at}", 1000, "square feet") }
+  plan.add_project("Stars", none)
+  for at in 0..20 { plan.set_use(at, at + 1, 1250.75) }
+
+  var desk = Desk.new(plan)
+  expect desk.row_after("2\r" + "{right}{down}{down}".repeat(19)).contains("· Office0 ")
+
+  desk.session.resize((120, 24))
+  expect desk.row_after("").contains(" 1,250.75 of 1,250.75 square feet ")
+}

@@ -293,6 +293,25 @@ test "a trace has each stop's figures, and where they began" (seed: u64) {
   desk.expect_totals(plan)
 }
 
+test "a stop has its name at any depth, and its reason if the terminal is wide" (seed: u64) {
+  var rng = random.new(seed)
+  services = rng.between(2, 24)
+  plan = drawn_plan(edit rng, services, 1, limit)
+  is_wide = rng.below(2) == 0
+  var desk = Desk.new(plan)
+  if is_wide { desk.session.resize((120, 24)) }
+
+  // Each stop's first source is its latest, so this takes a long route.
+  var shown = desk.row_after("2\r")
+  while desk.app.tracing is some(tracing) and tracing.tree.rows.get(tracing.row) is some(row) {
+    (name, basis) = stop_words(plan, row)
+    words = if is_wide and not basis.is_empty() { "{name.trim()} {basis}" } else { name.trim() }
+    expect shown.contains("{words} ")
+    if row.kind is :source { break }
+    shown = desk.row_after(if row.kind is :own_cost { down } else { right })
+  }
+}
+
 fn stop_words(plan: Plan, row: route_tree.Row) -> (Text, Text) {
   indent = "  ".repeat(row.depth)
   if row.kind is :own_cost { return ("{indent}· its own cost", "") }

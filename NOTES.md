@@ -25,6 +25,7 @@
   services in their order, and then to the projects in the order that they were added.
 - A trace's rows always add up exactly, so one may be a few cents from what a calculator gives. The gap
   grows with the number of services, and is at most two cents for each.
+- A trace is indented by four levels at most. A deeper row says how much deeper, as in `+2`.
 - A trace leaves out a route whose amount is rounded to nothing.
 - Costs and caps run from 0 to 999,999,999,999.99, rates to 999.99%, and uses to 999,999,999.9999. A
   figure that's typed with more places is refused, even if they're zeros. There are no negative costs.

@@ -12,7 +12,8 @@ use. Then it shows where each dollar came from, and what capped grants leave unc
 
 Each change is saved in that file at once. To start from nothing, name a file that doesn't exist yet.
 A terminal of 80 by 24 is enough while the total cost and each cap are under a billion. Names of more
-than 11 letters may then be cut short, and so may any that's deep in a trace.
+than 11 letters may then be cut short, and so may a kept order, or a trace's "For using". Whatever is cut
+ends in `…`, and a wider terminal shows it.
 
 | Key | Screen | What you do there |
 |-|-|-|

@@ -110,8 +110,10 @@ fn row_acted_on(before: App, after: App) -> Text? {
   subject = after.form?.subject
   if subject is some(:use(_, party)) { return "{was.names()[party]} " }
   if before.tracing is some(earlier) and after.tracing is some(later) {
-    if earlier.tree.rows.size < later.tree.rows.size { return "▸ " }
-    if earlier.tree.rows.size > later.tree.rows.size { return "▾ " }
+    depth = earlier.tree.rows.get(earlier.row)?.depth else 0
+    level = if depth > 4 { "+{depth - 4} " } else { "" }
+    if earlier.tree.rows.size < later.tree.rows.size { return "{level}▸ " }
+    if earlier.tree.rows.size > later.tree.rows.size { return "{level}▾ " }
   }
 
   if subject is some(:project(_)) or now.projects != was.projects {

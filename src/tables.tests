@@ -267,7 +267,7 @@ test "a trace has each stop's figures, and where they began" (seed: u64) {
 
   var stops = Table {
     columns: [
-      :long_words("From"),
+      :words("From"),
       :long_words("For using"),
       :figures("Allocated"),
       :figures("Uncovered"),
@@ -312,8 +312,26 @@ test "a stop has its name at any depth, and its reason if the terminal is wide" 
   }
 }
 
+test "the widest amounts leave room for names of eleven letters deep in a trace" {
+  var plan = Plan.new()
+  for at in 10..17 {
+    plan.add_service("Accounts {at}", if at < 12 { 400_000_000 } else { 0 }, "")
+  }
+
+  plan.add_project("Stars", :amount(400_000_000))
+  for at in 0..7 { plan.set_use(at, at + 1, 1) }
+
+  var desk = Desk.new(plan)
+  expect desk.press("2\r" + right.repeat(11)).contains("""
+    ▾ Accounts 12 1 of 1 400,000,000.00 400,000,000.00
+    +1 ▾ Accounts 11 1 of 1 400,000,000.00 400,000,000.00
+    +2 · its own cost 200,000,000.00 200,000,000.00
+    +2 · Accounts 10 1 of 1 200,000,000.00 200,000,000.00
+    """)
+}
+
 fn stop_words(plan: Plan, row: route_tree.Row) -> (Text, Text) {
-  indent = "  ".repeat(row.depth)
+  indent = if row.depth < 5 { "  ".repeat(row.depth) } else { "+{row.depth - 4} ".pad_start(8) }
   if row.kind is :own_cost { return ("{indent}· its own cost", "") }
 
   service = plan.services[row.stop.pool]

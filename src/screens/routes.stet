@@ -44,10 +44,19 @@ table marker(kind: Kind) -> Str {
   :source or :own_cost => "·"
 }
 
+// Any more would crowd out the names at 80 columns.
+const max_indents = 4
+
+// A row that's deeper than can be shown says by how many levels.
+fn indent(depth: Size) -> Text {
+  if depth <= max_indents { return "  ".repeat(depth) }
+  "+{depth - max_indents} ".pad_start(2 * max_indents)
+}
+
 fn stops(books: Books, edit tracing: Tracing) {
   columns = [
     ui.TableColumn { title: "From" },
-    ui.TableColumn { title: "For using", width: :at_most(26) },
+    ui.TableColumn { title: "For using" },
     figure_column("Allocated"),
     figure_column("Uncovered"),
   ]
@@ -57,7 +66,7 @@ fn stops(books: Books, edit tracing: Tracing) {
   tracing.row = ui.table_list("stops", columns, rows.size, tracing.row, (at, column) => {
     row = rows[at]
     match column {
-      0 => ui.label("{"  ".repeat(row.depth)}{marker(row.kind)} {row_name(books, row)}")
+      0 => ui.label("{indent(row.depth)}{marker(row.kind)} {row_name(books, row)}")
       1 => ui.label(
         if row.kind is :own_cost { "" } else { basis(books, row.stop) },
         style: cells.muted,

@@ -9,6 +9,11 @@
 - **Can a project have several grants?** Here a project is one grant with one cap. A project with two
   grants is entered as two projects, each with its own use of the services.
 - **Which service's dollars does a cap leave uncovered?** All of them, in proportion. None comes first.
+- **How near to a calculator must the figures inside a trace be?** They always add up exactly, and no
+  charge depends on them. But each service's cost is rounded by itself at each stop, and the roundings
+  can all lean one way. In a plan that's built for that, a row is off by 7 cents with 10 services, 1.62
+  with 40 and 10.80 with 100, and worse plans may exist. Rounding each row as a whole would be nearer,
+  but "Where it began" would then no longer be the sum of the routes' ends.
 
 ## Rules that must always hold
 1. What's allocated and what's uncovered add up to the original costs, to the cent.
@@ -23,8 +28,6 @@
 - Use by a service whose pool is already empty doesn't count, and the pool is split among the rest.
 - Shares are rounded down, and the odd cents go to those that lost the most. In a tie they go to the
   services in their order, and then to the projects in the order that they were added.
-- A trace's rows always add up exactly, so one may be a few cents from what a calculator gives. The gap
-  grows with the number of services, and is at most two cents for each.
 - A trace is indented by four levels at most. A deeper row says how much deeper, as in `+2`.
 - A trace leaves out a route whose amount is rounded to nothing.
 - Costs and caps run from 0 to 999,999,999,999.99, rates to 999.99%, and uses to 999,999,999.9999. A

@@ -80,8 +80,9 @@ The proofs stop at the plan and its figures. They don't cover the keys, the scre
 
 ## What's only tested
 
-- That each figure in a trace is within two cents for each service of what a calculator gives, on plans
-  of up to 40 services. Only a single blend of a pool's sources is proved to be near its proportions.
+- That each figure in a trace is within two cents for each service of what a calculator gives, on random
+  plans of up to 24 services. That isn't so for every plan (see NOTES.md). Only a single blend of a
+  pool's sources is proved to be near its proportions.
 - That the list of where a charge began agrees with the ends of its routes, service by service.
 - Who gets an odd cent, against a slow model.
 - Reading what's typed, and that each key and form makes the right edit to the highlighted row.

@@ -1,5 +1,6 @@
 import random
 import ./blend { Span }
+import ./figures { Usage, Usd }
 import ./plan { Plan }
 import ./plans { Sketch, drawn_plan }
 
@@ -105,6 +106,7 @@ fn expect_near(shown: Charge, exact: i128, whole: Charge, cents: Int) {
 }
 
 // Each service's step rounds a share to the cent, and a trace rounds each service's cost again.
+// This is enough for the plans that are drawn here, but not for every plan, as the last test shows.
 const cents_per_service = 2
 
 // Opens up to 16 stops in each project's trace, which is all of them if there are 5 services.
@@ -169,4 +171,30 @@ test "a trace stays that near when many equal costs are blended with a large one
   }
 
   expect_near_calculator(plan, edit rng)
+}
+
+// NOTES.md gives these figures to the owner. Many equal costs each take many small routes and one
+// large one. The cap's part of each is rounded up on every small route, and the large one makes up
+// for all of them.
+test "a contrived plan's trace is further from the calculator, and still adds up" {
+  (services, cents) = each((10, 7), (40, 162), (100, 1080))
+  hub = services / 2 - 1
+  var plan = Plan.new()
+  for at in 0..services {
+    plan.add_service("service {at}", if at < hub { 10_000 } else { 0 }, "")
+  }
+
+  plan.add_project("Stars", :amount(Usd.units(505_500 * hub)))
+  for at in 0..hub { plan.set_use(at, hub, 1) }
+  for at in hub + 1..services {
+    plan.set_use(hub, at, Usage(if at < services - 1 { 1 } else { 10_000 - hub }))
+    plan.set_use(at, services, 1)
+  }
+
+  books = Frozen.of(Books.new(plan))
+  tree = RouteTree.new(books, 0)
+  large = tree.rows[0].charge()
+  expect large.share() == books.outcome.steps[services - 1].shares[services]
+  expect large.share().units * 5055 / 10_000 - large.allocated.units == cents
+  expect tree.total_under(none) == books.outcome.charges[0]
 }

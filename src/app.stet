@@ -87,6 +87,14 @@ pub fn App.submit(edit self) {
 pub fn App.move_service(edit self, by: Int) {
   claim is_reordering(@books.plan, old @books.plan)
 
+  spec from = old @cursor.service
+  claim if 0 <= from + by < @books.plan.services.size {
+    @books.plan.services == (old @books.plan.services).swapped(from, from + by)
+      and @cursor.service == from + by
+  } else {
+    identical(@books, old @books)
+  }
+
   to = @cursor.service + by
   if not 0 <= to < @books.plan.services.size { return }
 

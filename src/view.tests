@@ -1,4 +1,5 @@
-import ./desks { Desk, clear, down, escape, left, right, up }
+import random
+import ./desks { Desk, clear, click, down, escape, left, right, up }
 import ./plan { Plan }
 import ./plans { office }
 
@@ -206,6 +207,25 @@ test "each screen can be drawn at any size" (columns: u8, rows: u8) {
   var desk = Desk.new(office())
   desk.session.resize((Int(columns), Int(rows)))
   for keys in ["k", "2", "\r\r", "3", "4", "1a"] { _ = desk.press(keys) }
+}
+
+// A selected row is only checked at run time, and a panic in the view would fail this.
+test "no mix of keys, clicks and resizes selects a row that isn't there" (seed: u64) {
+  var rng = random.new(seed)
+  var desk = Desk.new(office())
+  for _ in 0..60 {
+    match rng.below(8) {
+      0 => desk.session.resize((rng.below(100), rng.below(30)))
+      1 | 2 => desk.session.send_keys(click(rng.below(80), rng.below(24)))
+      else => desk.session.send_keys(moves[rng.below(moves.size)])
+    }
+
+    _ = desk.press("")
+    (plan, cursor) = (desk.app.books.plan, desk.app.cursor)
+    expect cursor.service < max(plan.services.size, 1)
+    expect cursor.project < max(plan.projects.size, 1)
+    expect cursor.kept_order < max(plan.kept_orders.size, 1)
+  }
 }
 
 test "a point typed for a comma doesn't turn 48,000 into 48" {

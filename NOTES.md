@@ -20,7 +20,8 @@
 2. An emptied pool never receives more.
 3. No grant is charged beyond its cap.
 4. What one grant can't cover is shown as uncovered, and is never moved onto another project.
-5. I pay for a service in proportion to my use of it, to within a cent, and nothing if I don't use it.
+5. My share of a service's pool is in proportion to my use of it, to within a cent, and is nothing if I
+   don't use it. Its cost may still reach me through a later service that I do use.
 6. A trace accounts for every cent of my charge, and never shows a cent that someone else paid.
 7. The figures that I entered are never lost or overwritten without my being told.
 

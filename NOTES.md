@@ -1,31 +1,42 @@
 # Notes
 
 ## Open questions about the spec
-- **What if nobody that's left uses a service?** Its pool has nowhere to go, as when its only user is
-  a service that was emptied earlier. The whole pool is reported as uncovered, under the service's
-  name. Spreading it evenly would charge projects for something that they didn't use.
-- **Is a cap an amount or a rate?** Either: dollars, or a percentage of a base that the treasurer
-  enters, such as the grant's direct costs. A rate's cap is rounded down to the cent.
-- **Can a project have several grants?** Here a project is one grant with one cap. A project with two
-  grants is entered as two projects, each with its own use of the services.
-- **Which service's dollars does a cap leave uncovered?** All of them, in proportion. None comes first.
-- **How near to a calculator must the figures inside a trace be?** They always add up exactly, and no
-  charge depends on them. But each service's cost is rounded by itself at each stop, and the roundings
-  can all lean one way. In a plan that's built for that, a row is off by 7 cents with 10 services, 1.62
-  with 40 and 10.80 with 100, and worse plans may exist. Rounding each row as a whole would be nearer,
-  but "Where it began" would then no longer be the sum of the routes' ends.
+None. The owner has settled the earlier five, which are now the first of the other rules.
 
 ## Rules that must always hold
-1. What's allocated and what's uncovered add up to the original costs, to the cent.
+1. In each period, and to date, what's allocated and what's uncovered add up to the costs, to the cent.
 2. An emptied pool never receives more.
-3. No grant is charged beyond its cap.
-4. What one grant can't cover is shown as uncovered, and is never moved onto another project.
+3. Over all periods together, no grant is charged beyond its cap.
+4. What one grant can't cover is shown as uncovered, and is never moved onto another project or into
+   another period, even if the cap is raised.
 5. My share of a service's pool is in proportion to my use of it, to within a cent, and is nothing if I
    don't use it. Its cost may still reach me through a later service that I do use.
 6. A trace accounts for every cent of my charge, and never shows a cent that someone else paid.
 7. The figures that I entered are never lost or overwritten without my being told.
+8. A closed period's figures, charges and traces never change, unless I reopen it or undo its closing.
 
 ## Other rules
+- If nobody that's left uses a service, its whole pool is uncovered, under the service's name.
+- A cap is an amount, or a percentage of a base, which is rounded down to the cent.
+- A project is one grant with one cap. A project with two grants is entered as two projects.
+- A cap leaves all the services' dollars uncovered in proportion. None comes first.
+- A trace adds up exactly, and no charge depends on its figures. But each service's cost is rounded by
+  itself at each stop, and the roundings can all lean one way. In a plan that's built for that, a row is
+  off from a calculator by 7 cents with 10 services, 1.62 with 40 and 10.80 with 100, and worse plans
+  may exist.
+- A grant's room is its cap less what closed periods allocated to it. Charges, traces and kept orders all
+  go by it. A cap below what they allocated is refused, with that amount, and so is a file that has one.
+- A period isn't closed if its costs total 0, or under a name that's blank or a closed period's in any
+  case. The next one opens with every cost at 0, and all else the same.
+- A renamed project keeps its history, and one that's added has none, whatever its name.
+- The list to date has the projects in the order that they were added, under their latest names. A
+  deleted one is marked as ended, and is left out if it had no share in any closed period.
+- A look back starts on the Services screen. Any key that would change something, `u` included, only says
+  that the period is closed.
+- Reopening drops all that was entered since the latest closing. It warns first, `y` goes ahead, and any
+  other key cancels. Closing and reopening are each one change, which `u` undoes.
+- The file records each closed period's charges. It isn't a valid plan if they don't follow from that
+  period's figures. A file with no periods in it is one open period.
 - Use by a service whose pool is already empty doesn't count, and the pool is split among the rest.
 - Shares are rounded down, and the odd cents go to those that lost the most. In a tie they go to the
   services in their order, and then to the projects in the order that they were added.
@@ -36,7 +47,7 @@
 - A blank cap means no cap, and a cap of 0 means that the grant pays nothing.
 - No two services or projects have the same name, even in different case.
 - A new service is emptied last, in the kept orders too. Deleting one also deletes its uses.
-- A kept order holds only the order, so it's always compared on today's figures.
+- A kept order holds only the order, so it's always compared on the figures of the period that's shown.
 - If a comparison is too wide for the terminal, it leaves out the kept order's allocated amount, and
   still shows the change.
 - The present order above a comparison, and the list of pools with no users, are cut short after three

@@ -1,7 +1,7 @@
 // The forms that figures are typed into, and what each does to the plan.
 import unicode
 import ./figures { Amount, Cap, Usage, dollars }
-import ./plan { BadName, Plan }
+import ./plan { BadName, CapTooLow, Plan }
 
 pub data Field { label: Text, hint: Text, typed: Text = "" }
 
@@ -68,8 +68,12 @@ pub fn Form.applied_to(self, take plan: Plan) -> Plan fails Mistake {
       :project(some(at)) => plan.change_project(at, @text(0), @cap())
       :use(service, party) => plan.set_use(service, party, @usage())
     }
-  } catch BadName(problem) {
-    fail Mistake { field: 0, message: problem.message() }
+  } catch e {
+    fail match e {
+      BadName(problem) => Mistake { field: 0, message: problem.message() }
+      CapTooLow(problem) => Mistake { field: 1, message: problem.message() }
+      Mistake(mistake) => mistake
+    }
   }
 
   plan

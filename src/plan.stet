@@ -1,7 +1,9 @@
-// Everything that the treasurer enters. The charges are worked out from it, and are never stored.
+// Everything that the treasurer enters for one period. Its charges are worked out from that.
 import json { Json }
 import unicode
-import ./figures { Amount, Cap, Usage }
+import ./accounts { Account }
+import ./figures { Amount, Cap, Usage, Usd, dollars }
+import ./stepdown { Charge }
 
 pub data Service {
   name: Text,
@@ -14,8 +16,11 @@ pub data Service {
 
 pub fn Service.use_by(self, name: Str) -> Usage { @users.get(name) else 0 }
 
-// A project and the grant that pays for it.
-pub data Project { name: Text, cap: Cap? }
+// A project and the grant that pays for it. It has no account until it has been in a closed period.
+pub data Project { name: Text, cap: Cap?, account: Size? = none }
+
+// A project that had an account, under the name that it had when it was deleted.
+pub data Ended { name: Text, account: Size }
 
 // The names of the services, first to last.
 pub type Order = List<Text>
@@ -26,10 +31,37 @@ pub type Plan {
   pub readonly projects: List<Project> = [],
   // Other orders to compare with.
   pub readonly kept_orders: List<Order> = [],
+  // The projects that were deleted in this period.
+  pub readonly ended: List<Ended> = [],
+  // What the earlier periods charged.
+  pub readonly accounts: Frozen<List<Account>> = Frozen.of([]),
 }
   claim have_distinct_names(@services, @projects)
   claim are_users_known(@services, @projects)
   claim every order in @kept_orders { has_each_once(order, @services) }
+  claim have_own_accounts(@projects, @accounts.size)
+  claim every project in @ended { project.account < @accounts.size }
+  // No cap is below what has been allocated already.
+  claim every project in @projects {
+    is_within(brought_forward(project, @accounts.value), project.cap)
+  }
+  claim every method { identical(@accounts, old @accounts) }
+
+spec fn have_own_accounts(projects: [Project], accounts: Int) -> Bool {
+  every at, project in projects {
+    if project.account is some(number) {
+      number < accounts and every earlier in 0..at { projects[earlier].account != number }
+    }
+  }
+}
+
+pub spec fn brought_forward(project: Project, accounts: [Account]) -> Usd {
+  if project.account is some(number) { accounts.get(number)?.allocated else 0 } else { 0 }
+}
+
+pub spec fn is_within(allocated: Usd, cap: Cap?) -> Bool {
+  if cap is some(known) { allocated <= known.limit() }
+}
 
 // No two services or projects have the same name, even in different case.
 spec fn have_distinct_names(services: [Service], projects: [Project]) -> Bool {
@@ -66,7 +98,43 @@ pub fn BadName.message(self) -> Text {
   }
 }
 
+// A cap is below what the earlier periods allocated, which is this much.
+pub data CapTooLow { allocated: Usd }
+
+pub fn CapTooLow.message(self) -> Text {
+  "The cap can't be below the {dollars(@allocated)} that closed periods allocated."
+}
+
 pub fn Plan.new() -> Plan { Plan {} }
+
+// What the earlier periods allocated to a project.
+pub fn Plan.allocated_before(self, at: Size) -> Usd {
+  require at < @projects.size
+
+  claim result == brought_forward(@projects[at], @accounts.value)
+
+  if @projects[at].account is some(number) { @accounts[number].allocated } else { 0 }
+}
+
+// The most that a project's grant will pay in this period, if it has a cap.
+pub fn Plan.room(self, at: Size) -> Usd? {
+  require at < @projects.size
+
+  @projects[at].cap.map(cap => cap.limit() - @allocated_before(at))
+}
+
+// How the next period opens, if this one is closed with these charges.
+pub fn Plan.next_period(self, charges: [Charge]) -> Plan {
+  require charges.size == @projects.size
+
+  numbers = accounts.numbers(self)
+  Plan {
+    services: @services.map(service => Service { ..service, cost: 0 }),
+    projects: List.filled_by(numbers.size, at => Project { ..@projects[at], account: numbers[at] }),
+    kept_orders: @kept_orders,
+    accounts: Frozen.of(accounts.after(self, charges)),
+  }
+}
 
 // A *party* is a service or a project. They're numbered in this order, with the services first.
 pub fn Plan.names(self) -> List<Text> {
@@ -236,10 +304,12 @@ pub fn Plan.add_project(edit self, name: Str, cap: Cap?) {
 pub fn Plan.change_project(edit self, at: Size, name: Str, cap: Cap?) {
   require at < @projects.size
 
-  claim succeeds == is_free(old self, name, (old @projects)[at].name)
+  spec was = (old @projects)[at]
+  claim succeeds
+    == (is_free(old self, name, was.name) and is_within(brought_forward(was, @accounts.value), cap))
   claim if fails { identical(self, old self) }
   claim if succeeds {
-    @projects == (old @projects).with_item_at(at, Project { name, cap })
+    @projects == (old @projects).with_item_at(at, Project { name, cap, account: was.account })
   }
 
   // Every use, service and kept order is as it was.
@@ -247,8 +317,11 @@ pub fn Plan.change_project(edit self, at: Size, name: Str, cap: Cap?) {
   claim every each, service in @services { differ_only_in_users(service, (old @services)[each]) }
 
   @check_name(name, replaces: @projects[at].name)
+  allocated = @allocated_before(at)
+  if cap is some(known) and known.limit() < allocated { fail CapTooLow { allocated } }
+
   rename_user(edit @services, @projects[at].name, name)
-  @projects[at] = Project { name, cap }
+  @projects[at] = Project { ..@projects[at], name, cap }
 }
 
 pub fn Plan.remove_project(edit self, at: Size) {
@@ -261,6 +334,10 @@ pub fn Plan.remove_project(edit self, at: Size) {
   }
 
   forget_user(edit @services, @projects[at].name)
+  if @projects[at].account is some(account) {
+    @ended.push(Ended { name: @projects[at].name, account })
+  }
+
   @projects.remove(at)
 }
 
@@ -354,6 +431,8 @@ pub spec fn is_reordering(a: Plan, b: Plan) -> Bool {
   is_permutation(a.services, b.services)
     and a.projects == b.projects
     and a.kept_orders == b.kept_orders
+    and a.ended == b.ended
+    and identical(a.accounts, b.accounts)
 }
 
 // The same figures, with the pools in one of the kept orders.
@@ -370,7 +449,13 @@ pub fn Plan.in_kept_order(self, at: Size) -> Plan {
 
   prove services.map(service => service.name) == @kept_orders[at]
   proof same_names_same_services(services, @services)
-  Plan { services, projects: @projects, kept_orders: @kept_orders }
+  Plan {
+    services,
+    projects: @projects,
+    kept_orders: @kept_orders,
+    ended: @ended,
+    accounts: @accounts,
+  }
 }
 
 // Services are told apart by their names, so having each name once is having each service once.
@@ -435,6 +520,10 @@ fn Saved.flaw(self) -> Text? {
   in_order = services.sorted()
   if @kept_orders.any(order => order.sorted() != in_order) {
     return "a kept order doesn't have each service once"
+  }
+
+  if @projects.any(project => project.account is not none) {
+    return "a project has an unknown account"
   }
 
   none

@@ -23,6 +23,17 @@ pub fn office() -> Plan {
   plan
 }
 
+// One service, which a project with a cap uses three times as much as one with none.
+pub fn small() -> Plan {
+  var plan = Plan.new()
+  plan.add_service("Office", 1200, "")
+  plan.add_project("Alpha", :amount(1500))
+  plan.add_project("Beta", none)
+  plan.set_use(0, 1, 3)
+  plan.set_use(0, 2, 1)
+  plan
+}
+
 // Small uses make ties and unused services likely, and large ones try the limits.
 pub type AnyUse = small(SmallUse) | large(Usage)
 pub type SmallUse = Int where 0 <= it <= 3

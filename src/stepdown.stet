@@ -1,7 +1,7 @@
 // The step-down method: each service's pool in turn is emptied into the services after it and the
 // projects. Caps are applied only once every pool is empty, so a cap can't affect anyone's share.
-import ./figures { Cap, Usd }
-import ./plan { Plan, Project, Service }
+import ./figures { Usd }
+import ./plan { Plan, Service, brought_forward }
 
 // What became of one service's pool.
 pub data Step {
@@ -73,11 +73,13 @@ pub fn step_down(plan: Plan) -> Outcome {
     is_split_by(step, use_counts(plan.services[at], at, plan.names()))
   }
 
-  // **Within the cap.** An amount is left uncovered only once the cap has been reached.
+  // **Within the cap,** counting what earlier periods allocated. An amount is left uncovered only
+  // once the cap has been reached.
   claim every at, charge in result.charges {
+    before = brought_forward(plan.projects[at], plan.accounts.value)
     charge.allocated >= 0 and charge.uncovered >= 0 and match plan.projects[at].cap {
-      some(cap) => charge.allocated <= cap.limit()
-        and (charge.uncovered == 0 or charge.allocated == cap.limit())
+      some(cap) => before + charge.allocated <= cap.limit()
+        and (charge.uncovered == 0 or before + charge.allocated == cap.limit())
       none => charge.uncovered == 0
     }
   }
@@ -88,15 +90,16 @@ pub fn step_down(plan: Plan) -> Outcome {
   }
 
   (steps, shares) = empty_pools(plan.services, plan.names())
-  charges = List.filled_by(shares.size, at => charge_for(shares[at], plan.projects[at].cap))
+  charges = List.filled_by(shares.size, at => charge_for(shares[at], plan.room(at)))
   Outcome { steps, charges }
 }
 
-// Whatever the other grants' caps are, a project's charge is the same.
+// Whatever the other grants' caps and histories are, a project's charge is the same.
 pub proof fn other_caps_are_ignored(a: Plan, b: Plan, project: Size) {
   require identical(a.services, b.services) and a.names() == b.names()
   require project < a.projects.size and project < b.projects.size
   require a.projects[project].cap == b.projects[project].cap
+  require a.allocated_before(project) == b.allocated_before(project)
 
   claim step_down(a).charges[project] == step_down(b).charges[project]
 }
@@ -171,7 +174,7 @@ fn plus(balances: [Usd], shares: [Usd]) -> List<Usd> {
   List.filled_by(balances.size, at => balances[at] + shares[at])
 }
 
-fn charge_for(share: Usd, cap: Cap?) -> Charge {
-  allocated = if cap is some(known) { min(share, known.limit()) } else { share }
+fn charge_for(share: Usd, room: Usd?) -> Charge {
+  allocated = if room is some(known) { min(share, known) } else { share }
   Charge { allocated, uncovered: share - allocated }
 }

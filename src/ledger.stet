@@ -1,0 +1,70 @@
+// All the periods: those that are closed, and the one that's open.
+import unicode
+import ./books { Books }
+import ./plan { BadName, Plan }
+
+// A closed period, as it stood at closing.
+pub data Period { name: Text, books: Frozen<Books> }
+
+// Copies of a ledger share its periods, so a version that's kept for undo doesn't copy them.
+pub type Ledger {
+  // The oldest is first.
+  pub readonly closed: List<Frozen<Period>> = [],
+  pub readonly open: Frozen<Books>,
+}
+  // **Closed for good.**
+  claim every method except [reopen] { (old @closed).is_prefix_of(@closed) }
+
+pub data NoCosts {}
+
+pub fn NoCosts.message(self) -> Text { "There's nothing to close, since the costs total 0." }
+
+pub fn Ledger.new(take plan: Plan) -> Ledger {
+  claim result.closed.is_empty() and identical(result.open.plan, plan)
+
+  Ledger { open: Frozen.of(Books.new(plan)) }
+}
+
+// Takes an edited copy of the open period's plan.
+pub fn Ledger.enter(edit self, take plan: Plan) {
+  claim identical(@open.plan, plan) and identical(@closed, old @closed)
+
+  @open = Frozen.of(Books.new(plan))
+}
+
+pub fn Ledger.close(edit self, name: Str) {
+  claim succeeds == ((old @open).costs() != 0 and is_free(old @closed, name))
+  claim if fails { identical(self, old self) }
+  claim if succeeds {
+    @closed.size == old @closed.size + 1
+      and @closed[@closed.size - 1].name == name
+      and identical(@closed[@closed.size - 1].books, old @open)
+  }
+
+  if @open.costs() == 0 { fail NoCosts {} }
+  key = unicode.name_key(name)
+  if key.is_empty() { fail BadName.blank }
+  for period in @closed {
+    if unicode.name_key(period.name) == key { fail BadName.taken(period.name) }
+  }
+
+  next = Books.new(@open.plan.next_period(@open.outcome.charges))
+  @closed.push(Frozen.of(Period { name, books: @open }))
+  @open = Frozen.of(next)
+}
+
+spec fn is_free(closed: [Frozen<Period>], name: Str) -> Bool {
+  not unicode.name_key(name).is_empty()
+    and closed.all(period => unicode.name_key(period.name) != unicode.name_key(name))
+}
+
+// Drops the open period, and opens the latest closed one as it stood just before its closing.
+pub fn Ledger.reopen(edit self) {
+  require not @closed.is_empty()
+
+  claim identical(@open, (old @closed)[old @closed.size - 1].books)
+  claim identical(@closed, (old @closed)[..old @closed.size - 1])
+
+  latest = @closed.pop() else panic("there's a closed period")
+  @open = latest.books
+}

@@ -2,6 +2,7 @@
 // terminal.
 import ./books { Books }
 import ./form { Form }
+import ./ledger { Ledger }
 import ./plan { Plan, is_reordering }
 import ./route_tree { RouteTree }
 
@@ -23,10 +24,12 @@ pub data Cursor {
 }
 
 // How things were before a change.
-pub data Version { plan: Frozen<Plan>, cursor: Cursor }
+pub data Version { ledger: Frozen<Ledger>, cursor: Cursor }
 
 // Whatever is large is Frozen, since the whole App is copied for each key.
 pub type App {
+  pub readonly ledger: Frozen<Ledger>,
+  // The period that's on the screen.
   pub readonly books: Frozen<Books>,
   pub readonly revision: Int = 0,
   pub save_problem: Text? = none,
@@ -38,18 +41,20 @@ pub type App {
   // What the last key did, if that isn't plain to see.
   pub notice: Text = "",
 }
-  // The revision goes up whenever the plan changes, which is what has it saved.
-  claim every method { identical(@books, old @books) or @revision > old @revision }
+  claim identical(@books, @ledger.open)
+
+  // The revision goes up whenever the ledger changes, which is what has it saved.
+  claim every method { identical(@ledger, old @ledger) or @revision > old @revision }
 
   // Every change can be undone, and nothing else is added to what undo goes back through.
   claim every pub method except [undo] {
-    (identical(@books, old @books) and identical(@earlier, old @earlier))
+    (identical(@ledger, old @ledger) and identical(@earlier, old @earlier))
       or (@earlier.size == old @earlier.size + 1
         and identical(@earlier[..@earlier.size - 1], old @earlier)
-        and identical(@earlier[@earlier.size - 1].plan.value, old @books.plan))
+        and identical(@earlier[@earlier.size - 1].ledger, old @ledger))
   }
 
-pub fn App.new(take plan: Plan) -> App { App { books: Frozen.of(Books.new(plan)) } }
+pub fn App.new(take ledger: Ledger) -> App { App { books: ledger.open, ledger: Frozen.of(ledger) } }
 
 pub fn App.go_to(edit self, screen: Screen) {
   @cursor.screen = screen
@@ -143,18 +148,26 @@ pub fn App.remove_kept_order(edit self) {
   if @cursor.kept_order == plan.kept_orders.size > 0 { @cursor.kept_order -= 1 }
 }
 
-// Every change to the plan goes through here, so that it can be undone.
-fn App.enter(edit self, take changed: Plan) {
-  if changed == @books.plan { return }
-  @earlier.push(Version { plan: Frozen.of(@books.plan), cursor: @cursor })
-  @set_plan(changed)
+fn App.enter(edit self, take plan: Plan) {
+  if plan == @books.plan { return }
+
+  var ledger = @ledger.value
+  ledger.enter(plan)
+  @record(ledger)
 }
 
-fn App.set_plan(edit self, take plan: Plan) {
+// Every change goes through here, so that it can be undone.
+fn App.record(edit self, take changed: Ledger) {
+  @earlier.push(Version { ledger: @ledger, cursor: @cursor })
+  @set_ledger(Frozen.of(changed))
+}
+
+fn App.set_ledger(edit self, take ledger: Frozen<Ledger>) {
   // A trace doesn't outlast the figures that it was made from.
   claim @tracing is none
 
-  @books = Frozen.of(Books.new(plan))
+  @books = ledger.open
+  @ledger = ledger
   @revision += 1
   @tracing = none
 }
@@ -162,13 +175,13 @@ fn App.set_plan(edit self, take plan: Plan) {
 // This also goes back to where the change was made, so that it's seen to be undone.
 pub fn App.undo(edit self) {
   claim match (old @earlier).last() {
-    some(version) => identical(@books.plan, version.plan.value)
+    some(version) => identical(@ledger, version.ledger)
       and identical(@earlier, (old @earlier)[..old @earlier.size - 1])
-    none => identical(@books, old @books)
+    none => identical(@ledger, old @ledger)
   }
 
   version = @earlier.pop() else return @notice.add("There's nothing to undo.")
-  @set_plan(version.plan.value)
+  @set_ledger(version.ledger)
   @cursor = version.cursor
   @notice = "Undone."
 }

@@ -2,6 +2,7 @@
 import extra/term_ui as ui
 import extra/tui
 import ./app { App }
+import ./ledger { Ledger }
 import ./plan { Plan }
 import ./view
 
@@ -18,8 +19,10 @@ pub fn click(column: Int, row: Int) -> Text { "\x1b[<0;{column + 1};{row + 1}M" 
 // An app, and the terminal that it's drawn on.
 pub data Desk { app: App, session: ui.Session }
 
-pub fn Desk.new(take plan: Plan) -> Desk {
-  Desk { app: App.new(plan), session: ui.Session.new((80, 24)) }
+pub fn Desk.new(take plan: Plan) -> Desk { Desk.of(Ledger.new(plan)) }
+
+pub fn Desk.of(take ledger: Ledger) -> Desk {
+  Desk { app: App.new(ledger), session: ui.Session.new((80, 24)) }
 }
 
 fn Desk.frame_after(edit self, keys: Str) -> tui.Frame {

@@ -3,7 +3,7 @@
 import random
 import ./app { App }
 import ./desks { Desk, clear, click, down, escape, left, right, up }
-import ./plans { Sketch, drawn_plan, office }
+import ./plans { Sketch, drawn_plan, file_of, office, read }
 import ./stepdown { step_down }
 
 fn any_plan(edit rng: random.Rng) -> Plan {
@@ -92,7 +92,7 @@ test "whatever name and measure a form accepts are read back from the file" (
   form.fields[0].typed = name
   form.fields[2].typed = measure
   changed = form.applied_to(plan) catch _ { return }
-  expect Plan.from_json(changed.to_json()) == changed
+  expect read(file_of(changed)) == changed
 }
 
 test "d deletes nothing while the highlighted row is a project in the outcome" {

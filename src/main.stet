@@ -36,12 +36,12 @@ fn autosave(path: Path, edit state: State) {
   if not has_changed and not is_retry_due { return }
 
   state.app.save_problem = none
-  state.file.save(path, state.app.books.plan) catch e { state.app.save_problem = describe(e) }
+  state.file.save(path, state.app.ledger.value) catch e { state.app.save_problem = describe(e) }
 }
 
 // If the file has changed since this run's last save, its work may be nowhere else.
 fn save_at_end(path: Path, edit state: State) {
-  state.file.save(path, state.app.books.plan)
+  state.file.save(path, state.app.ledger.value)
   if state.app.revision > 0 { state.file.check_unchanged(path) }
 }
 
@@ -83,7 +83,7 @@ fn main() -> u8 {
   exit_code = run_on_screen(path, edit state) catch e { report("can't use the terminal: {e}") }
 
   save_at_end(path, edit state) catch e {
-    Console.print(state.app.books.plan.to_json())
+    Console.print(state.app.ledger.to_json())
     return report("the figures may not be in the file, so they're printed above: {describe(e)}")
   }
 

@@ -2,7 +2,7 @@
 import sockets { FakeSignals }
 import system { FakeDisk, FakeEnv, FakeLog, FakeStdin, FakeStdout }
 import unix { FakeTerminal }
-import ./plans { office }
+import ./plans { file_of, office }
 
 with Env = FakeEnv { vars: Map(), arguments: ["plan.json"] },
   Fs, Disk = FakeDisk.new(),
@@ -32,7 +32,7 @@ test "the terminal is put back after SIGTERM, and the work is kept" {
   Signals.after(2s, :term)
   _ = main()
   expect Terminal.mode is :normal and Signals.exit_signal == :term
-  expect PlanFile.open("plan.json").saved.order() == ["Payroll"]
+  expect PlanFile.open("plan.json").saved.open.plan.order() == ["Payroll"]
 }
 
 test "it says so if there's no terminal" {
@@ -49,10 +49,10 @@ test "a file that isn't a plan is left alone" {
 
 test "a change that's typed just before q is saved" {
   run_as_written()
-  Fs.files["plan.json"] = office().to_json().into_bytes()
+  Fs.files["plan.json"] = file_of(office()).into_bytes()
   Stdin.after(1s, "]q")
   expect main() == 0
-  expect PlanFile.open("plan.json").saved.order() == ["Legal", "Payroll", "Books"]
+  expect PlanFile.open("plan.json").saved.open.plan.order() == ["Legal", "Payroll", "Books"]
 }
 
 test "figures that can't be saved are printed at the end" {
@@ -66,17 +66,17 @@ test "figures that can't be saved are printed at the end" {
 
 test "Alt-D in a form doesn't delete the service" {
   run_as_written()
-  Fs.files["plan.json"] = office().to_json().into_bytes()
+  Fs.files["plan.json"] = file_of(office()).into_bytes()
   Stdin.after(1s, "e")
   Stdin.after(2s, "\x1bd")
   Stdin.after(3s, "\x03")
   _ = main()
-  expect PlanFile.open("plan.json").saved.order() == office().order()
+  expect PlanFile.open("plan.json").saved.open.plan.order() == office().order()
 }
 
 test "no key with Alt closes a form or changes the plan" {
   run_as_written()
-  Fs.files["plan.json"] = office().to_json().into_bytes()
+  Fs.files["plan.json"] = file_of(office()).into_bytes()
   with_alt: [u8; 2] = [0x1b, u8(each(32..128))]
   Stdin.after(1s, with_alt)
   Stdin.after(2s, "aRent\t75\t")
@@ -87,5 +87,5 @@ test "no key with Alt closes a form or changes the plan" {
 
   var expected = office()
   expected.add_service("Rent", 75, "")
-  expect PlanFile.open("plan.json").saved.value == expected
+  expect PlanFile.open("plan.json").saved.open.plan == expected
 }

@@ -482,22 +482,32 @@ spec fn service_named(services: [Service], name: Text) -> Service {
   services.first_where(service => service.name == name) else services[0]
 }
 
-// The file's layout. It may have been edited by hand, so it only becomes a Plan once it's checked.
-data Saved { services: List<Service>, projects: List<Project>, kept_orders: List<Order> = [] }
-Saved is Json { is_saved = true }
+// A plan's layout in the file. It may have been edited by hand, so it only becomes a Plan once it's
+// checked.
+pub data Saved {
+  services: List<Service>,
+  projects: List<Project>,
+  kept_orders: List<Order> = [],
+  ended: List<Ended> = [],
+}
+
+pub Saved is Json
 
 pub data Unreadable { reason: Text }
 
-pub fn Plan.to_json(self) -> Text {
-  saved = Saved { services: @services, projects: @projects, kept_orders: @kept_orders }
-  json.pretty(json.encode(saved)) + "\n"
+pub fn Plan.to_saved(self) -> Saved {
+  Saved { services: @services, projects: @projects, kept_orders: @kept_orders, ended: @ended }
 }
 
-pub fn Plan.from_json(bytes: [u8]) -> Plan fails Unreadable {
-  saved = json.decode_saved<Saved>(bytes) catch e { fail Unreadable { reason: "{e}" } }
+// The accounts aren't in the file, since they follow from the periods before this one.
+pub fn Plan.from_saved(take saved: Saved, take accounts: Frozen<List<Account>>) -> Plan
+    fails Unreadable {
+  claim if succeeds { identical(result.accounts, accounts) }
+
   if saved.flaw() is some(reason) { fail Unreadable { reason } }
-  Saved { services, projects, kept_orders } = take saved
-  Plan { services, projects, kept_orders }
+  if saved.flaw_in_accounts(accounts.value) is some(reason) { fail Unreadable { reason } }
+  Saved { services, projects, kept_orders, ended } = take saved
+  Plan { services, projects, kept_orders, ended, accounts }
 }
 
 // Looks for anything that Plan's methods would never have let in.
@@ -522,8 +532,33 @@ fn Saved.flaw(self) -> Text? {
     return "a kept order doesn't have each service once"
   }
 
-  if @projects.any(project => project.account is not none) {
-    return "a project has an unknown account"
+  none
+}
+
+fn Saved.flaw_in_accounts(self, accounts: [Account]) -> Text? {
+  claim if result is none { have_own_accounts(@projects, accounts.size) }
+  claim if result is none {
+    every project in @ended { project.account < accounts.size }
+  }
+
+  claim if result is none {
+    every project in @projects { is_within(brought_forward(project, accounts), project.cap) }
+  }
+
+  var taken = Set<Size>()
+  for project in @projects {
+    number = project.account else continue
+    account = accounts.get(number) else return "{project.name} has an unknown account"
+    if not taken.add(number) { return "{project.name} has another project's account" }
+    if project.cap is some(cap) and cap.limit() < account.allocated {
+      return "{project.name}'s cap is below the {dollars(account.allocated)} that closed periods allocated"
+    }
+  }
+
+  for project in @ended {
+    if project.account >= accounts.size { return "{project.name} has an unknown account" }
+    if not taken.add(project.account) { return "{project.name} has another project's account" }
+    if unicode.name_key(project.name).is_empty() { return "a name is blank" }
   }
 
   none

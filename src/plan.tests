@@ -1,23 +1,21 @@
-import ./plans { Sketch, office }
-
-const sample: [u8] = embed "../sample.json"
+import ./plans { Sketch, file_of, office, read, sample }
 
 test "the sample is a valid plan" {
-  expect Plan.from_json(sample).order() == ["Payroll", "Legal", "Bookkeeping"]
+  expect sample().order() == ["Payroll", "Legal", "Bookkeeping"]
 }
 
 test "a plan is the same after it's saved and read back" (sketch: Sketch) {
   var plan = sketch.plan()
   _ = plan.keep_order()
-  expect Plan.from_json(plan.to_json()) == plan
+  expect read(file_of(plan)) == plan
 }
 
 // Why the office's file is refused, once the first `from` in it is changed to `to`.
 fn refusal(from: Str, to: Str) -> Text {
   var plan = office()
   _ = plan.keep_order()
-  (before, some(after)) = plan.to_json().cut_text(from) else panic("the file doesn't have {from}")
-  _ = Plan.from_json("{before}{to}{after}") catch e { return e.reason }
+  (before, some(after)) = file_of(plan).cut_text(from) else panic("the file doesn't have {from}")
+  _ = read("{before}{to}{after}") catch e { return e.reason }
   "accepted"
 }
 

@@ -1,6 +1,7 @@
-// The file that holds the plan.
+// The file that holds the ledger.
 import file_changes { Snapshot }
 import io
+import ./ledger { Ledger }
 import ./plan { Plan }
 
 pub type PlanFile {
@@ -9,13 +10,13 @@ pub type PlanFile {
   seen: Frozen<Snapshot>,
   // What the last save wrote, if it failed. It may have reached the file all the same.
   unconfirmed: Frozen<Snapshot>? = none,
-  pub readonly saved: Frozen<Plan>,
+  pub readonly saved: Frozen<Ledger>,
 }
 
 // A file that's missing holds an empty plan, and isn't created until there's something to save.
 pub fn PlanFile.open(path: Path) -> PlanFile {
   seen = file_changes.snapshot(path)
-  saved = if seen.bytes is some(bytes) { Plan.from_json(bytes) } else { Plan.new() }
+  saved = if seen.bytes is some(bytes) { Ledger.from_json(bytes) } else { Ledger.new(Plan.new()) }
   PlanFile { seen: Frozen.of(seen), saved: Frozen.of(saved) }
 }
 
@@ -24,43 +25,43 @@ spec fn knows(file: PlanFile, contents: Snapshot) -> Bool {
     or (file.unconfirmed is some(attempt) and contents.bytes == attempt.bytes)
 }
 
-pub fn PlanFile.save(edit self, path: Path, plan: Plan) {
-  // It only writes this plan, and only over what it had read or written before.
+pub fn PlanFile.save(edit self, path: Path, ledger: Ledger) {
+  // It only writes this ledger, and only over what it had read or written before.
   claim before Snapshot.replace_if_unchanged(expected, _, bytes) {
-    bytes == plan.to_json().bytes and knows(old self, expected)
+    bytes == ledger.to_json().bytes and knows(old self, expected)
   }
 
   // It never comes to take someone else's change for its own.
-  claim knows(old self, @seen) or @seen.bytes == plan.to_json().bytes
+  claim knows(old self, @seen) or @seen.bytes == ledger.to_json().bytes
   claim if @unconfirmed is some(attempt) {
-    knows(old self, attempt) or attempt.bytes == plan.to_json().bytes
+    knows(old self, attempt) or attempt.bytes == ledger.to_json().bytes
   }
 
-  // It only succeeds without writing if the file is known to have this plan already.
+  // It only succeeds without writing if the file is known to have this ledger already.
   claim if succeeds {
     Snapshot.replace_if_unchanged returned _
-      or (old @unconfirmed is none and plan == old @saved.value)
+      or (old @unconfirmed is none and ledger == old @saved.value)
   }
 
   claim if succeeds {
-    @unconfirmed is none and @saved.value == plan
+    @unconfirmed is none and @saved.value == ledger
   } else {
     identical(@saved, old @saved)
   }
 
   if @unconfirmed is some(attempt) {
     if file_changes.snapshot(path).bytes == attempt.bytes { @seen = attempt }
-  } else if plan == @saved.value {
+  } else if ledger == @saved.value {
     return
   }
 
-  text = plan.to_json()
+  text = ledger.to_json()
   written = Frozen.of(Snapshot { bytes: copy text.bytes })
   @unconfirmed = written
   @seen.replace_if_unchanged(path, text)
   @unconfirmed = none
   @seen = written
-  @saved = Frozen.of(plan)
+  @saved = Frozen.of(ledger)
 }
 
 // Fails if something else has changed or removed the file since it was last read or written.

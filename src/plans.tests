@@ -1,7 +1,17 @@
 // Plans for the other tests to use.
 import random
 import ./figures { Amount, Cap, Quantity, Usage, Usd }
+import ./ledger { Ledger }
 import ./plan { Plan }
+
+const sample_file: [u8] = embed "../sample.json"
+
+pub fn sample() -> Plan { read(sample_file) }
+
+// The file that has this plan as its only period.
+pub fn file_of(plan: Plan) -> Text { Ledger.new(plan).to_json() }
+
+pub fn read(file: [u8]) -> Plan { Ledger.from_json(file).open.plan }
 
 // Payroll serves everyone. Legal serves payroll, bookkeeping and Stars, and Books only the
 // projects. It's small enough to work out by hand.

@@ -3,6 +3,7 @@ import extra/tui
 import server/scenarios { HostProcess, becomes_true, read_file, start_command }
 import ./main
 import ./plan { Plan }
+import ./plans { file_of }
 
 fn start() -> HostProcess {
   program = start_command("plan.json", has_terminal: true)
@@ -101,7 +102,7 @@ test "what was entered ends up in the file or is printed, whoever else uses the 
   happenings = List.filled_by(each(0..=3), _ => each(Happening.all))
   scenarios.run(main.main, autostart: false, () => {
     var entered = Plan.new(), theirs: Text? = none
-    scenarios.write_file("plan.json", entered.to_json())
+    scenarios.write_file("plan.json", file_of(entered))
     program = start()
     for at, happening in happenings {
       match happening {
@@ -124,10 +125,10 @@ test "what was entered ends up in the file or is printed, whoever else uses the 
     program.type_text("q")
     exit_code = program.wait_for_exit(1s)
     is_alone = happenings.all(happening => happening is :entry)
-    expect read_file("plan.json") == if is_alone { entered.to_json() } else { theirs }
+    expect read_file("plan.json") == if is_alone { file_of(entered) } else { theirs }
 
     is_at_risk = not is_alone and happenings.has(:entry)
     expect exit_code == if is_at_risk { 1 } else { 0 }
-    expect program.terminal_output().replace("\r", "").contains(entered.to_json()) == is_at_risk
+    expect program.terminal_output().replace("\r", "").contains(file_of(entered)) == is_at_risk
   })
 }

@@ -1,5 +1,6 @@
 import random
 import ./desks { Desk, clear, click, down, escape, left, right, up }
+import ./ledger { Ledger }
 import ./plan { Plan }
 import ./plans { office }
 
@@ -136,7 +137,7 @@ test "after any keys the totals agree, the plan reads back, and undo restores it
     _ = desk.press(moves[choice % moves.size])
     books = desk.app.books
     expect books.outcome.allocated() + books.outcome.uncovered() == books.costs()
-    expect Plan.from_json(books.plan.to_json()) == books.plan
+    expect Ledger.from_json(desk.app.ledger.to_json()) == desk.app.ledger.value
   }
 
   _ = desk.press(escape)

@@ -11,6 +11,7 @@ pub table Screen | title: Str {
   projects       | "Projects"
   steps          | "Use and steps"
   compare        | "Compare"
+  periods        | "Periods"
 }
 
 // Where the treasurer is: the screen, and the selected row of each list.
@@ -21,6 +22,7 @@ pub data Cursor {
   user: Size = 0,
   kept_order: Size = 0,
   compared: Size = 0,
+  period: Size = 0,
 }
 
 // How things were before a change.
@@ -72,19 +74,20 @@ pub fn App.users(self) -> List<Size> {
 // Enters the open form's figures and closes it, or leaves it open with its mistake.
 pub fn App.submit(edit self) {
   edit form = @form else return
-  changed = form.applied_to(@books.plan) catch mistake {
+  changed = form.applied_to(@ledger.value) catch mistake {
     form.mistake = mistake
     return
   }
 
   subject = form.subject
   @form = none
-  @enter(changed)
+  @record(changed)
   match subject {
     :service(at) => @cursor.service = at else @books.plan.services.size - 1
     :project(at) => @cursor.project = at else @books.plan.projects.size - 1
     // Uses are entered down a column, so this moves on to the next.
     :use(_, _) => if @cursor.user + 1 < @users().size { @cursor.user += 1 }
+    :closing => @cursor.period = @ledger.closed.size - 1
   }
 }
 
@@ -149,8 +152,6 @@ pub fn App.remove_kept_order(edit self) {
 }
 
 fn App.enter(edit self, take plan: Plan) {
-  if plan == @books.plan { return }
-
   var ledger = @ledger.value
   ledger.enter(plan)
   @record(ledger)
@@ -158,6 +159,7 @@ fn App.enter(edit self, take plan: Plan) {
 
 // Every change goes through here, so that it can be undone.
 fn App.record(edit self, take changed: Ledger) {
+  if changed == @ledger.value { return }
   @earlier.push(Version { ledger: @ledger, cursor: @cursor })
   @set_ledger(Frozen.of(changed))
 }

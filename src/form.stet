@@ -1,12 +1,13 @@
-// The forms that figures are typed into, and what each does to the plan.
+// The forms that figures are typed into, and what each does to the ledger.
 import unicode
 import ./figures { Amount, Cap, Usage, dollars }
+import ./ledger { Ledger, NoCosts }
 import ./plan { BadName, CapTooLow, Plan }
 
 pub data Field { label: Text, hint: Text, typed: Text = "" }
 
 // What a form adds or changes. A position of none means a new one.
-pub type Subject = service(Size?) | project(Size?) | use(service: Size, party: Size)
+pub type Subject = service(Size?) | project(Size?) | use(service: Size, party: Size) | closing
 
 pub data Mistake { field: Size, message: Text }
 
@@ -58,8 +59,23 @@ pub fn Form.for_use(plan: Plan, at: Size, party: Size) -> Form {
   }
 }
 
-// Returns the plan with the form's figures in it.
-pub fn Form.applied_to(self, take plan: Plan) -> Plan fails Mistake {
+// If no name would do, it says so before one is typed.
+pub fn Form.for_closing(ledger: Ledger) -> Form {
+  Form {
+    title: "Close the open period",
+    subject: :closing,
+    fields: [Field { label: "Name", hint: "such as March 2027" }],
+    mistake: if ledger.open.costs() == 0 {
+      Mistake { field: 0, message: NoCosts {}.message() }
+    } else {
+      none
+    },
+  }
+}
+
+// Returns the ledger with the form's figures in it.
+pub fn Form.applied_to(self, take ledger: Ledger) -> Ledger fails Mistake {
+  var plan = ledger.open.plan
   {
     match @subject {
       :service(none) => plan.add_service(@text(0), @cost(), @text(2))
@@ -67,16 +83,22 @@ pub fn Form.applied_to(self, take plan: Plan) -> Plan fails Mistake {
       :project(none) => plan.add_project(@text(0), @cap())
       :project(some(at)) => plan.change_project(at, @text(0), @cap())
       :use(service, party) => plan.set_use(service, party, @usage())
+      :closing => {
+        ledger.close(@text(0))
+        return ledger
+      }
     }
   } catch e {
     fail match e {
       BadName(problem) => Mistake { field: 0, message: problem.message() }
       CapTooLow(problem) => Mistake { field: 1, message: problem.message() }
+      NoCosts(problem) => Mistake { field: 0, message: problem.message() }
       Mistake(mistake) => mistake
     }
   }
 
-  plan
+  ledger.enter(plan)
+  ledger
 }
 
 fn Form.text(self, field: Size) -> Str { unicode.trim(@fields[field].typed) }

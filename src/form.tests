@@ -3,7 +3,7 @@
 import random
 import ./app { App }
 import ./desks { Desk, clear, click, down, escape, left, right, up }
-import ./plans { Sketch, drawn_plan, file_of, office, read }
+import ./plans { Sketch, drawn_plan, office }
 import ./stepdown { step_down }
 
 fn any_plan(edit rng: random.Rng) -> Plan {
@@ -17,12 +17,16 @@ fn any_plan(edit rng: random.Rng) -> Plan {
 
 test "a form that's entered as it was opened changes nothing" (sketch: Sketch) {
   plan = sketch.plan()
-  for at in 0..plan.projects.size { expect Form.for_project(plan, at).applied_to(plan) == plan }
+  ledger = Ledger.new(plan)
+  for at in 0..plan.projects.size {
+    expect Form.for_project(plan, at).applied_to(ledger) == ledger
+  }
+
   for at in 0..plan.services.size {
-    expect Form.for_service(plan, at).applied_to(plan) == plan
+    expect Form.for_service(plan, at).applied_to(ledger) == ledger
     for party in 0..plan.names().size {
       if party != at {
-        expect Form.for_use(plan, at, party).applied_to(plan) == plan
+        expect Form.for_use(plan, at, party).applied_to(ledger) == ledger
       }
     }
   }
@@ -91,8 +95,8 @@ test "whatever name and measure a form accepts are read back from the file" (
   var form = Form.for_service(plan, 1)
   form.fields[0].typed = name
   form.fields[2].typed = measure
-  changed = form.applied_to(plan) catch _ { return }
-  expect read(file_of(changed)) == changed
+  changed = form.applied_to(Ledger.new(plan)) catch _ { return }
+  expect Ledger.from_json(changed.to_json()) == changed
 }
 
 test "d deletes nothing while the highlighted row is a project in the outcome" {

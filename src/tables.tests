@@ -72,7 +72,7 @@ fn Table.shown_on(self, screen: Str) -> (Size, Size) {
 
   below = lines[top + 1..]
   size = below.find_where(
-    line => line.is_blank() or line.starts_with("╰") or line.starts_with(" Also")
+    line => line.is_blank() or line.starts_with("╰") or line.contains(": allocated before ")
   ) else below.size
   for first in 0..=@rows.size - size {
     are_same = every at, line in below[..size] {

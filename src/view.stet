@@ -6,6 +6,7 @@ import ./books { Books }
 import ./figures { dollars }
 import ./screens/cells
 import ./screens/compare
+import ./screens/periods
 import ./screens/projects
 import ./screens/routes
 import ./screens/services
@@ -27,6 +28,7 @@ pub fn show(edit app: App) {
     :projects => projects.show(edit app)
     :steps => steps.show(edit app)
     :compare => compare.show(edit app)
+    :periods => periods.show(edit app)
   }
 
   if ui.is_pressed(:char('u'), help: "undo") { app.undo() }

@@ -23,3 +23,11 @@ pub fn money(amount: Usd, style: Style = Style {}) { figure(dollars(amount), sty
 pub fn shortfall(amount: Usd) {
   money(amount, if amount == 0 { muted } else { caution })
 }
+
+// If there isn't room for both, it's the name that's cut short.
+pub fn name_and_note(name: Str, note: Str) {
+  ui.with_size(height: :fixed(1), (room, _) => ui.row(() => {
+    ui.label(name, width: :at_most(max(room - note.size, 0)))
+    ui.label(note)
+  }))
+}

@@ -4,6 +4,7 @@ import ../app { App }
 import ../books { Books }
 import ../figures { dollars }
 import ../form { Form }
+import ../plan { Plan }
 import ./cells { figure_column, money }
 
 pub fn show(edit app: App) {
@@ -12,6 +13,7 @@ pub fn show(edit app: App) {
       ui.text("There are no projects yet. Press a to add one.")
     } else {
       charges(edit app)
+      room(app.books.plan, app.cursor.project)
     }
 
     stranded_pools(app.books)
@@ -52,6 +54,14 @@ fn charges(edit app: App) {
         else => cells.shortfall(charge.uncovered)
       }
     },
+  )
+}
+
+fn room(plan: Plan, at: Size) {
+  left = if plan.room(at) is some(amount) { "room {dollars(amount)}" } else { "no cap" }
+  cells.name_and_note(
+    plan.projects[at].name,
+    ": allocated before {dollars(plan.allocated_before(at))}, {left}",
   )
 }
 

@@ -31,7 +31,12 @@ fn summary(books: Books, at: Size) {
   project = books.plan.projects[at]
   charge = books.outcome.charges[at]
   cap = if project.cap is some(known) { "cap {known.text()}" } else { "no cap" }
-  ui.label("{project.name} ({cap})", style: cells.strong)
+  room = match books.plan.room(at) {
+    some(amount) if books.plan.allocated_before(at) > 0 => ", room {dollars(amount)}"
+    else => ""
+  }
+
+  ui.label("{project.name} ({cap}{room})", style: cells.strong)
   ui.text(
     "Share {dollars(charge.share())} = allocated {dollars(charge.allocated)}"
       + " + uncovered {dollars(charge.uncovered)}"

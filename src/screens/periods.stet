@@ -1,0 +1,65 @@
+// Each period's totals.
+import extra/term_ui as ui
+import ../app { App }
+import ../books { Books }
+import ../figures { Usd, dollars }
+import ../form { Form }
+import ../ledger { Ledger }
+import ./cells { figure_column, money, shortfall }
+
+pub fn show(edit app: App) {
+  rows = lines(app.ledger.value)
+  total = rows[rows.size - 1]
+  ui.text(
+    "To date {dollars(total.costs)} = allocated {dollars(total.allocated)}"
+      + " + uncovered {dollars(total.uncovered)}"
+  )
+  ui.panel("Periods", height: :fill, () => periods(rows, edit app.cursor.period))
+
+  if ui.is_pressed(:char('c'), help: "close") { app.form = Form.for_closing(app.ledger.value) }
+}
+
+data Line { name: Str, costs: Usd, allocated: Usd, uncovered: Usd }
+
+fn line(name: Str, books: Books) -> Line {
+  Line {
+    name,
+    costs: books.costs(),
+    allocated: books.outcome.allocated(),
+    uncovered: books.outcome.uncovered(),
+  }
+}
+
+// A line for each closed period, one for the open period, and the totals.
+fn lines(ledger: Ledger) -> List<Line> {
+  var lines = List<Line>()
+  for period in ledger.closed { lines.push(line(period.name, period.books.value)) }
+  lines.push(line("(open)", ledger.open.value))
+  lines.push(Line {
+    name: "(total)",
+    costs: lines.sum(each => each.costs),
+    allocated: lines.sum(each => each.allocated),
+    uncovered: lines.sum(each => each.uncovered),
+  })
+
+  lines
+}
+
+fn periods(rows: [Line], edit selected: Size) {
+  columns = [
+    ui.TableColumn { title: "Period" },
+    figure_column("Costs"),
+    figure_column("Allocated"),
+    figure_column("Uncovered"),
+  ]
+
+  ui.autofocus("periods")
+  selected = ui.table_list("periods", columns, rows.size, selected, (row, column) => {
+    match column {
+      0 => ui.label(rows[row].name)
+      1 => money(rows[row].costs)
+      2 => money(rows[row].allocated)
+      else => shortfall(rows[row].uncovered)
+    }
+  })
+}

@@ -1,0 +1,87 @@
+// The ticket's cases, as they're typed and shown.
+import ../desks { Desk, clear, down, escape, home }
+import ../plans { sample, small }
+
+const half_year = "1{home}e\t{clear}24,000\r{down}e\t{clear}18,250\r{down}e\t{clear}14,875\r"
+
+fn office_costs(cost: Str) -> Text { "1e\t{clear}{cost}\r" }
+
+fn cap_of(project: Size, cap: Str) -> Text { "2{home}{down.repeat(project)}e\t{clear}{cap}\r" }
+
+// The sample's first half-year is closed, and the second has the same costs.
+fn second_half() -> Desk {
+  var desk = Desk.new(sample())
+  _ = desk.press("{half_year}5cH1\r{half_year}")
+  desk
+}
+
+test "two half-years together stay within a grant's cap" {
+  var desk = second_half()
+  periods = desk.press("5")
+  expect periods.contains("""
+    H1 57,125.00 57,125.00 0.00
+    (open) 57,125.00 42,774.24 14,350.76
+    (total) 114,250.00 99,899.24 14,350.76
+    """)
+  expect periods.contains("To date 114,250.00 = allocated 99,899.24 + uncovered 14,350.76")
+
+  projects = desk.press("2{down}")
+  expect projects.contains("GeneGraph 23,019.14 35,000.00 11,980.86 11,038.28")
+  expect projects.contains("GeneGraph: allocated before 23,019.14, room 11,980.86")
+
+  routes = desk.press("\r")
+  expect routes.contains("GeneGraph (cap 35,000.00, room 11,980.86)")
+  expect routes.contains("Share 23,019.14 = allocated 11,980.86 + uncovered 11,038.28")
+  rows = desk.app.tracing?.tree.rows else panic("it's tracing")
+  expect rows.sum(row => row.charge().allocated) == 11_980.86
+  expect rows.sum(row => row.charge().uncovered) == 11_038.28
+}
+
+test "a kept order goes by the same room" {
+  var desk = second_half()
+  screen = desk.press("{home}k]]4")
+  expect screen.contains("1 Payroll → Legal → Bookkeeping 42,774.24 14,350.76")
+  expect screen.contains("GeneGraph 11,980.86 11,980.86 same")
+  expect screen.contains("(total) 45,023.95 42,774.24 +2,249.71 12,101.05 14,350.76")
+}
+
+test "closing is refused with no costs, and under a name that's blank or taken" {
+  var desk = Desk.new(small())
+  expect desk.press("2").contains("Alpha 900.00 1,500.00 900.00 0.00\nBeta 300.00 none 300.00 0.00")
+  expect desk.press("5cQ1\r").contains("Q1 1,200.00 1,200.00 0.00\n(open) 0.00 0.00 0.00")
+  expect desk.press("c").contains("the costs total 0")
+  expect desk.press("Q2\r").contains("the costs total 0") and desk.app.ledger.closed.size == 1
+
+  _ = desk.press(escape)
+  expect desk.press("{office_costs("1,000")}2")
+    .contains("Alpha 750.00 1,500.00 600.00 150.00\nBeta 250.00 none 250.00 0.00")
+  expect desk.press("5c \r").contains("A name can't be blank.")
+  expect desk.press("q1\r").contains("The name Q1 is already in use.")
+  expect desk.row_after("{clear}Q2\r") == "Q2 1,000.00 850.00 150.00"
+}
+
+test "u undoes a closing" {
+  var desk = Desk.new(small())
+  expect desk.press("5cQ1\ru").contains("(open) 1,200.00 1,200.00 0.00")
+  expect desk.app.ledger.value == Ledger.new(small())
+}
+
+// The small plan's Q1 and Q2 are closed, and Alpha has reached its cap.
+fn third_quarter() -> Desk {
+  var desk = Desk.new(small())
+  _ = desk.press("5cQ1\r{office_costs("1,000")}5cQ2\r")
+  desk
+}
+
+test "a cap can be changed, but not to less than closed periods allocated" {
+  var desk = third_quarter()
+  expect desk.press(cap_of(0, "1,499.99")).contains("can't be below the 1,500.00 that")
+  expect desk.press("{clear}1,500\r").contains("Alpha: allocated before 1,500.00, room 0.00")
+
+  screen = desk.press(cap_of(0, "10% of 16,000.09"))
+  expect screen.contains("Alpha 0.00 1,600.00 0.00 0.00") and screen.contains("room 100.00")
+  expect desk.press("{office_costs("200")}2").contains("Alpha 150.00 1,600.00 100.00 50.00")
+
+  expect desk.press(down).contains("Beta: allocated before 550.00, no cap")
+  expect desk.press(cap_of(1, "549.99")).contains("can't be below the 550.00 that")
+}

@@ -23,6 +23,7 @@ pub data Cursor {
   kept_order: Size = 0,
   compared: Size = 0,
   period: Size = 0,
+  standing: Size = 0,
 }
 
 // How things were before a change.

@@ -2,6 +2,7 @@
 import format { Flat }
 import json { Json }
 import unicode
+import ./accounts { Account }
 import ./books { Books }
 import ./figures { Usd }
 import ./plan { BadName, Plan, Saved, Unreadable }
@@ -71,6 +72,27 @@ pub fn Ledger.reopen(edit self) {
 
   latest = @closed.pop() else panic("there's a closed period")
   @open = latest.books
+}
+
+// A project's account, with the open period's charge in it.
+pub data Standing { account: Account, is_ended: Bool }
+
+// Every project, in the order that they were added, but for those that ended without ever having a
+// share.
+pub fn Ledger.standings(self) -> List<Standing> {
+  current = Set.of(accounts.numbers(@open.plan))
+  to_date = accounts.after(@open.plan, @open.outcome.charges)
+  List
+    .filled_by(to_date.size, number => Standing {
+      account: to_date[number],
+      is_ended: not current.has(number),
+    })
+    .filter(each => not each.is_ended or each.account.allocated + each.account.uncovered > 0)
+}
+
+// The pools that nobody used, over all periods.
+pub fn Ledger.stranded(self) -> Usd {
+  @closed.sum(period => period.books.outcome.stranded()) + @open.outcome.stranded()
 }
 
 // The file's layout. The open period is at its top level, where a plan was before there were

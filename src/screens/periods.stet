@@ -1,4 +1,4 @@
-// Each period's totals.
+// Each period's totals, and each project's over all periods.
 import extra/term_ui as ui
 import ../app { App }
 import ../books { Books }
@@ -15,6 +15,11 @@ pub fn show(edit app: App) {
       + " + uncovered {dollars(total.uncovered)}"
   )
   ui.panel("Periods", height: :fill, () => periods(rows, edit app.cursor.period))
+  ui.panel(
+    "Projects to date",
+    height: :fill,
+    () => projects(app.ledger.value, edit app.cursor.standing),
+  )
 
   if ui.is_pressed(:char('c'), help: "close") { app.form = Form.for_closing(app.ledger.value) }
 }
@@ -59,6 +64,48 @@ fn periods(rows: [Line], edit selected: Size) {
       0 => ui.label(rows[row].name)
       1 => money(rows[row].costs)
       2 => money(rows[row].allocated)
+      else => shortfall(rows[row].uncovered)
+    }
+  })
+}
+
+data ProjectLine { name: Text, is_ended: Bool = false, allocated: Usd = 0, uncovered: Usd }
+
+// A line for each project, one for the pools with no users if there were any, and the totals.
+fn project_lines(ledger: Ledger) -> List<ProjectLine> {
+  var lines = ledger.standings().map(standing => ProjectLine {
+    name: standing.account.name,
+    is_ended: standing.is_ended,
+    allocated: standing.account.allocated,
+    uncovered: standing.account.uncovered,
+  })
+
+  stranded = ledger.stranded()
+  if stranded > 0 {
+    lines.push(ProjectLine { name: "(no users)", uncovered: stranded })
+  }
+
+  lines.push(ProjectLine {
+    name: "(total)",
+    allocated: lines.sum(each => each.allocated),
+    uncovered: lines.sum(each => each.uncovered),
+  })
+
+  lines
+}
+
+fn projects(ledger: Ledger, edit selected: Size) {
+  columns = [
+    ui.TableColumn { title: "Project" },
+    figure_column("Allocated"),
+    figure_column("Uncovered"),
+  ]
+
+  rows = project_lines(ledger)
+  selected = ui.table_list("standings", columns, rows.size, selected, (row, column) => {
+    match column {
+      0 => cells.name_and_note(rows[row].name, if rows[row].is_ended { " (ended)" } else { "" })
+      1 => money(rows[row].allocated)
       else => shortfall(rows[row].uncovered)
     }
   })

@@ -24,6 +24,13 @@ test "two half-years together stay within a grant's cap" {
     (total) 114,250.00 99,899.24 14,350.76
     """)
   expect periods.contains("To date 114,250.00 = allocated 99,899.24 + uncovered 14,350.76")
+  expect periods.contains("""
+    StarFit 31,346.12 0.00
+    GeneGraph 35,000.00 11,038.28
+    TideModel 18,000.00 3,312.48
+    PlotKit 15,553.12 0.00
+    (total) 99,899.24 14,350.76
+    """)
 
   projects = desk.press("2{down}")
   expect projects.contains("GeneGraph 23,019.14 35,000.00 11,980.86 11,038.28")
@@ -81,7 +88,52 @@ test "a cap can be changed, but not to less than closed periods allocated" {
   screen = desk.press(cap_of(0, "10% of 16,000.09"))
   expect screen.contains("Alpha 0.00 1,600.00 0.00 0.00") and screen.contains("room 100.00")
   expect desk.press("{office_costs("200")}2").contains("Alpha 150.00 1,600.00 100.00 50.00")
+  expect desk.press("5").contains("Alpha 1,600.00 200.00")
 
-  expect desk.press(down).contains("Beta: allocated before 550.00, no cap")
+  expect desk.press("2{down}").contains("Beta: allocated before 550.00, no cap")
   expect desk.press(cap_of(1, "549.99")).contains("can't be below the 550.00 that")
+}
+
+test "a renamed project keeps its history, and a new one with its old name has none" {
+  var desk = Desk.new(small())
+  expect desk.press("5cQ1\r2e{clear}Gamma\r")
+    .contains("Gamma: allocated before 900.00, room 600.00")
+  expect desk.press("5").contains("Gamma 900.00 0.00\nBeta 300.00 0.00")
+
+  screen = desk.press("2daAlpha\t1,500\r3{down}\r3\r{office_costs("1,000")}2")
+  expect screen.contains("Alpha 750.00 1,500.00 750.00 0.00")
+  expect screen.contains("Alpha: allocated before 0.00, room 1,500.00")
+
+  to_date = """
+    Gamma (ended) 900.00 0.00
+    Beta 550.00 0.00
+    Alpha 750.00 0.00
+    (total) 2,200.00 0.00
+    """
+  expect desk.press("5").contains(to_date) and desk.press("cQ2\r").contains(to_date)
+}
+
+test "a deleted project is listed only if it had a share, even one that was all uncovered" {
+  var desk = Desk.new(small())
+  _ = desk.press("{cap_of(0, "0")}aIdle\r5cQ1\r2aBrief\r{home}dddd")
+  expect desk.press("5").contains("""
+    Project Allocated Uncovered
+    Alpha (ended) 0.00 900.00
+    Beta (ended) 300.00 0.00
+    (total) 300.00 900.00
+    """)
+}
+
+test "a long name doesn't hide that a project has ended, or its room" {
+  var desk = Desk.new(small())
+  expect desk.press("5cQ1\r2e{"a".repeat(90)}\r")
+    .contains("a…: allocated before 900.00, room 600.00")
+  expect desk.press("d5").contains("a… (ended) 900.00 0.00")
+}
+
+test "a pool that nobody used stays in its period and in the list to date" {
+  var desk = Desk.new(small())
+  screen = desk.press("aLegal\t50\r5cQ1\r1d5")
+  expect desk.app.books.plan.order() == ["Office"] and screen.contains("Q1 1,250.00 1,200.00 50.00")
+  expect screen.contains("(no users) 0.00 50.00\n(total) 1,200.00 50.00")
 }

@@ -29,11 +29,15 @@ pub data Cursor {
 // How things were before a change.
 pub data Version { ledger: Frozen<Ledger>, cursor: Cursor }
 
+// Which closed period is on the screen, and where the treasurer was before she looked back at it.
+pub data Look { period: Size, cursor: Cursor }
+
 // Whatever is large is Frozen, since the whole App is copied for each key.
 pub type App {
   pub readonly ledger: Frozen<Ledger>,
   // The period that's on the screen.
   pub readonly books: Frozen<Books>,
+  pub readonly look: Look? = none,
   pub readonly revision: Int = 0,
   pub save_problem: Text? = none,
   pub readonly earlier: List<Version> = [],
@@ -44,7 +48,14 @@ pub type App {
   // What the last key did, if that isn't plain to see.
   pub notice: Text = "",
 }
-  claim identical(@books, @ledger.open)
+  claim match @look {
+    some(look) =>
+      look.period < @ledger.closed.size and identical(@books, @ledger.closed[look.period].books)
+    none => identical(@books, @ledger.open)
+  }
+
+  // Nothing changes during a look back.
+  claim every pub method { old @look is none or identical(@ledger, old @ledger) }
 
   // The revision goes up whenever the ledger changes, which is what has it saved.
   claim every method { identical(@ledger, old @ledger) or @revision > old @revision }
@@ -59,8 +70,24 @@ pub type App {
 
 pub fn App.new(take ledger: Ledger) -> App { App { books: ledger.open, ledger: Frozen.of(ledger) } }
 
+// The Periods screen ends a look back.
 pub fn App.go_to(edit self, screen: Screen) {
+  if screen is :periods and @look.take() is some(look) {
+    @books = @ledger.open
+    @cursor = look.cursor
+  }
+
   @cursor.screen = screen
+  @tracing = none
+}
+
+// Shows the selected period, from the top of each list, since its rows aren't the open period's.
+pub fn App.look_back(edit self) {
+  require @cursor.period < @ledger.closed.size
+
+  @look = Look { period: @cursor.period, cursor: @cursor }
+  @books = @ledger.closed[@cursor.period].books
+  @cursor = Cursor {}
   @tracing = none
 }
 
@@ -166,6 +193,8 @@ fn App.record(edit self, take changed: Ledger) {
 }
 
 fn App.set_ledger(edit self, take ledger: Frozen<Ledger>) {
+  require @look is none
+
   // A trace doesn't outlast the figures that it was made from.
   claim @tracing is none
 

@@ -6,6 +6,7 @@ import ./books { Books }
 import ./figures { dollars }
 import ./screens/cells
 import ./screens/compare
+import ./screens/keys { is_change }
 import ./screens/periods
 import ./screens/projects
 import ./screens/routes
@@ -22,6 +23,10 @@ pub fn show(edit app: App) {
   })
 
   tabs(edit app)
+  if app.look is some(look) {
+    ui.label("Looking back at {app.ledger.closed[look.period].name}", style: cells.banner)
+  }
+
   match app.cursor.screen {
     :services => services.show(edit app)
     :projects if app.tracing is not none => routes.show(edit app)
@@ -31,7 +36,7 @@ pub fn show(edit app: App) {
     :periods => periods.show(edit app)
   }
 
-  if ui.is_pressed(:char('u'), help: "undo") { app.undo() }
+  if is_change(edit app, :char('u'), help: "undo") { app.undo() }
   if ui.is_pressed(:char('q'), help: "quit") { ui.quit() }
   totals(app.books)
   if app.save_problem is some(problem) { ui.text("Not saved: {problem}", style: cells.alarm) }
@@ -47,7 +52,10 @@ fn tabs(edit app: App) {
       ui.row(() => {
         style = Style { bold: screen == app.cursor.screen, reverse: screen == app.cursor.screen }
         ui.label(" {at + 1} {screen.title} ", style: style)
-        if ui.is_pressed(:char(Char(u8('1' + at)))) or ui.is_clicked() { app.go_to(screen) }
+        help = if screen is :periods and app.look is not none { "end the look" } else { "" }
+        if ui.is_pressed(:char(Char(u8('1' + at))), help: help) or ui.is_clicked() {
+          app.go_to(screen)
+        }
       })
     },
   )

@@ -6,6 +6,7 @@ import ../figures { Usd, dollars }
 pub const muted = Style { dim: true }
 pub const strong = Style { bold: true }
 pub const caution = Style { color: :yellow }
+pub const banner = Style { color: :yellow, bold: true }
 pub const alarm = Style { color: :red, bold: true }
 
 // A column of figures grows to fit them, so that names are cut short before amounts are.

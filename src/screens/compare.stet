@@ -5,6 +5,7 @@ import ../books { Books }
 import ../figures { Usd, dollars }
 import ../stepdown { Charge, Outcome }
 import ./cells { figure, figure_column, money, shortfall }
+import ./keys { is_change }
 
 pub fn show(edit app: App) {
   ui.column(height: :at_most(3), () => ui.text("Now: {app.books.plan.order().join(" → ")}"))
@@ -21,8 +22,8 @@ pub fn show(edit app: App) {
   outcomes(edit app)
 
   if app.books.plan.kept_orders.is_empty() or not ui.has_focus("orders") { return }
-  if ui.is_pressed(:enter, help: "use this order") { app.use_kept_order() }
-  if ui.is_pressed(:char('d'), help: "delete") { app.remove_kept_order() }
+  if is_change(edit app, :enter, help: "use this order") { app.use_kept_order() }
+  if is_change(edit app, :char('d'), help: "delete") { app.remove_kept_order() }
 }
 
 fn kept_orders(edit app: App) {

@@ -22,6 +22,8 @@ pub fn show(edit app: App) {
   )
 
   if ui.is_pressed(:char('c'), help: "close") { app.form = Form.for_closing(app.ledger.value) }
+  is_on_closed_period = ui.has_focus("periods") and app.cursor.period < app.ledger.closed.size
+  if is_on_closed_period and ui.is_pressed(:enter, help: "look back") { app.look_back() }
 }
 
 data Line { name: Str, costs: Usd, allocated: Usd, uncovered: Usd }

@@ -137,3 +137,49 @@ test "a pool that nobody used stays in its period and in the list to date" {
   expect desk.app.books.plan.order() == ["Office"] and screen.contains("Q1 1,250.00 1,200.00 50.00")
   expect screen.contains("(no users) 0.00 50.00\n(total) 1,200.00 50.00")
 }
+
+test "a look back shows the period as it was closed, and 5 ends it" {
+  var desk = second_half()
+  open = desk.press("{home}k]]")
+  screen = desk.press("5\r")
+  expect screen.contains("1 Payroll staff 24,000.00") and screen.contains("StarFit 15,673.06")
+  expect screen.contains("end the look") and not screen.contains("undo")
+  for keys in ["1", "2", "\r", "3", "4"] {
+    expect desk.press(keys).contains("\nLooking back at H1\n")
+  }
+
+  expect desk.row_after("5") == "H1 57,125.00 57,125.00 0.00"
+  expect desk.press("1") == open
+}
+
+test "in a look back, a key that would change something only says that the period is closed" {
+  var desk = second_half()
+  _ = desk.press("k5cH2\r\r")
+  before = copy desk.app
+  screens = [("1", "aed[]ku"), ("2", "aedu"), ("2\r", "u"), ("3", "\reu"), ("4", "\rdu")]
+  for (screen, keys) in screens {
+    shown = desk.press(screen).lines()
+    for key in keys.chars {
+      now = desk.press("{key}").lines()
+      expect now[23].starts_with("This period is closed.") and now[..23] == shown[..23]
+    }
+  }
+
+  expect desk.app.ledger == before.ledger and desk.app.revision == before.revision
+}
+
+test "a closed period keeps the names, caps and rooms that it had" {
+  var desk = third_quarter()
+  _ = desk.press("{cap_of(0, "10% of 16,000.09")}e{clear}Gamma\r{down}d")
+  screen = desk.press("5\r2")
+  expect screen.contains("Looking back at Q2")
+  expect screen.contains("Alpha 750.00 1,500.00 600.00 150.00\nBeta 250.00")
+  expect screen.contains("Alpha: allocated before 900.00, room 600.00")
+  expect desk.press("\r").contains("· Office 3 of 4 600.00 150.00")
+}
+
+test "Enter looks back only at a closed period that's highlighted" {
+  var desk = third_quarter()
+  _ = desk.press(each("\t", "{down}", "{down}{down}"))
+  expect not desk.press("\r").contains("Looking back")
+}

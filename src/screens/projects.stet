@@ -6,6 +6,7 @@ import ../figures { dollars }
 import ../form { Form }
 import ../plan { Plan }
 import ./cells { figure_column, money }
+import ./keys { is_change }
 
 pub fn show(edit app: App) {
   ui.panel("Projects", height: :fill, () => {
@@ -19,13 +20,16 @@ pub fn show(edit app: App) {
     stranded_pools(app.books)
   })
 
-  if ui.is_pressed(:char('a'), help: "add") { app.form = Form.for_project(app.books.plan, none) }
+  if is_change(edit app, :char('a'), help: "add") {
+    app.form = Form.for_project(app.books.plan, none)
+  }
+
   if app.books.plan.projects.is_empty() { return }
-  if ui.is_pressed(:char('e'), help: "edit") {
+  if is_change(edit app, :char('e'), help: "edit") {
     app.form = Form.for_project(app.books.plan, app.cursor.project)
   }
 
-  if ui.is_pressed(:char('d'), help: "delete") { app.remove_project() }
+  if is_change(edit app, :char('d'), help: "delete") { app.remove_project() }
   if ui.is_pressed(:enter, help: "trace") { app.trace_project() }
 }
 

@@ -4,6 +4,7 @@ import ../app { App }
 import ../form { Form }
 import ./cells { figure_column, money }
 import ./compare
+import ./keys { is_change }
 
 pub fn show(edit app: App) {
   ui.panel("Pools, in the order that they're emptied", height: :fill, () => {
@@ -16,20 +17,23 @@ pub fn show(edit app: App) {
 
   compare.outcomes(edit app)
 
-  if ui.is_pressed(:char('a'), help: "add") { app.form = Form.for_service(app.books.plan, none) }
+  if is_change(edit app, :char('a'), help: "add") {
+    app.form = Form.for_service(app.books.plan, none)
+  }
+
   if app.books.plan.services.is_empty() { return }
   if ui.has_focus("services") { row_keys(edit app) }
-  if ui.is_pressed(:char('k'), help: "keep order") { app.keep_order() }
+  if is_change(edit app, :char('k'), help: "keep order") { app.keep_order() }
 }
 
 fn row_keys(edit app: App) {
-  if ui.is_pressed(:char('e'), help: "edit") {
+  if is_change(edit app, :char('e'), help: "edit") {
     app.form = Form.for_service(app.books.plan, app.cursor.service)
   }
 
-  if ui.is_pressed(:char('d'), help: "delete") { app.remove_service() }
-  if ui.is_pressed(:char('['), help: "earlier") { app.move_service(-1) }
-  if ui.is_pressed(:char(']'), help: "later") { app.move_service(1) }
+  if is_change(edit app, :char('d'), help: "delete") { app.remove_service() }
+  if is_change(edit app, :char('['), help: "earlier") { app.move_service(-1) }
+  if is_change(edit app, :char(']'), help: "later") { app.move_service(1) }
 }
 
 fn pools(edit app: App) {

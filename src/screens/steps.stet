@@ -7,6 +7,7 @@ import ../form { Form }
 import ../plan { Service }
 import ../stepdown { Step }
 import ./cells { figure, figure_column }
+import ./keys { is_change }
 
 pub fn show(edit app: App) {
   steps = app.books.plan.services.size
@@ -21,7 +22,7 @@ pub fn show(edit app: App) {
     "Step {app.cursor.service + 1} of {steps}: {app.books.plan.services[app.cursor.service].name}"
   ui.panel(title, height: :fill, () => shares(edit app, users))
 
-  if ui.is_pressed(:enter, help: "change the use") or ui.is_pressed(:char('e')) {
+  if is_change(edit app, :enter, help: "change the use") or is_change(edit app, :char('e')) {
     app.form = Form.for_use(app.books.plan, app.cursor.service, users[app.cursor.user])
   }
 

@@ -34,7 +34,7 @@ None. The owner has settled the earlier five, which are now the first of the oth
 - A look back starts on the Services screen. Any key that would change something, `u` included, only says
   that the period is closed.
 - Reopening drops all that was entered since the latest closing. It warns first, `y` goes ahead, and any
-  other key cancels. Closing and reopening are each one change, which `u` undoes.
+  other plain key cancels. Closing and reopening are each one change, which `u` undoes.
 - The file records each closed period's charges. It isn't a valid plan if they don't follow from that
   period's figures. A file with no periods in it is one open period.
 - Use by a service whose pool is already empty doesn't count, and the pool is split among the rest.

@@ -43,6 +43,8 @@ pub type App {
   pub readonly earlier: List<Version> = [],
   pub cursor: Cursor = Cursor {},
   pub form: Form? = none,
+  // Whether the warning about reopening a period is waiting for its answer.
+  pub is_asking_to_reopen: Bool = false,
   // The trace of the selected project, while it takes the place of the Projects screen.
   pub tracing: Tracing? = none,
   // What the last key did, if that isn't plain to see.
@@ -177,6 +179,15 @@ pub fn App.remove_kept_order(edit self) {
   plan.remove_kept_order(@cursor.kept_order)
   @enter(plan)
   if @cursor.kept_order == plan.kept_orders.size > 0 { @cursor.kept_order -= 1 }
+}
+
+// The selected rows may not be in the reopened period, so each list starts from its top.
+pub fn App.reopen(edit self) {
+  var ledger = @ledger.value
+  ledger.reopen()
+  @notice = "Reopened. Press u to undo."
+  @record(ledger)
+  @cursor = Cursor { screen: :periods, period: @ledger.closed.size }
 }
 
 fn App.enter(edit self, take plan: Plan) {

@@ -89,3 +89,12 @@ test "no key with Alt closes a form or changes the plan" {
   expected.add_service("Rent", 75, "")
   expect PlanFile.open("plan.json").saved.open.plan == expected
 }
+
+test "neither Alt-Y nor a paste answers the warning about reopening, and Ctrl-C still quits" {
+  run_as_written()
+  Fs.files["plan.json"] = file_of(office()).into_bytes()
+  Stdin.after(1s, "5cQ1\rr")
+  Stdin.after(2s, each("\x1by", "\x1b[200~y\x1b[201~"))
+  Stdin.after(3s, "\x03")
+  expect main() == 130 and PlanFile.open("plan.json").saved.closed.size == 1
+}

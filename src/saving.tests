@@ -3,7 +3,7 @@ import extra/tui
 import server/scenarios { HostProcess, becomes_true, read_file, start_command }
 import ./main
 import ./plan { Plan }
-import ./plans { file_of }
+import ./plans { file_of, small }
 
 fn start() -> HostProcess {
   program = start_command("plan.json", has_terminal: true)
@@ -39,6 +39,25 @@ test "an undo is saved at once, like any other change" with scenarios {
     press(program, "aPayroll\t900\raLegal\t500\r", "Costs 1,400.00")
     press(program, "u", "Costs 900.00")
     expect is_saved("Payroll") and not is_saved("Legal")
+  })
+}
+
+test "closing and reopening are saved at once, and a look back saves nothing" with scenarios {
+  scenarios.run(main.main, autostart: false, () => {
+    scenarios.write_file("plan.json", file_of(small()))
+    press(start(), "5cQ1\r", "Costs 0.00")
+    scenarios.power_loss()
+
+    closed = read_file("plan.json")
+    program = start()
+    press(program, "2", "Alpha: allocated before 900.00, room 600.00")
+    press(program, "5\r]daku", "This period is closed.")
+    expect read_file("plan.json") == closed
+
+    press(program, "5ry", "Reopened.")
+    expect read_file("plan.json") == file_of(small())
+    press(program, "u", "Undone.")
+    expect read_file("plan.json") == closed
   })
 }
 

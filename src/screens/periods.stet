@@ -1,5 +1,6 @@
 // Each period's totals, and each project's over all periods.
 import extra/term_ui as ui
+import extra/tui { Key }
 import ../app { App }
 import ../books { Books }
 import ../figures { Usd, dollars }
@@ -22,8 +23,35 @@ pub fn show(edit app: App) {
   )
 
   if ui.is_pressed(:char('c'), help: "close") { app.form = Form.for_closing(app.ledger.value) }
+  if ui.is_pressed(:char('r'), help: "reopen") {
+    if app.ledger.closed.is_empty() {
+      app.notice = "There's no closed period to reopen."
+    } else {
+      app.is_asking_to_reopen = true
+    }
+  }
+
   is_on_closed_period = ui.has_focus("periods") and app.cursor.period < app.ledger.closed.size
   if is_on_closed_period and ui.is_pressed(:enter, help: "look back") { app.look_back() }
+  if app.is_asking_to_reopen { warning(edit app) }
+}
+
+fn warning(edit app: App) {
+  latest = app.ledger.closed.last() else panic("there's a period to reopen")
+  var answer: Key? = none
+  ui.dialog("reopen", "Reopen {latest.name}?", width: :fixed(78), () => {
+    ui.text("Everything entered since it was closed will be dropped.", style: cells.caution)
+    ui.label("y goes ahead · any other key cancels", style: cells.muted)
+
+    // A key with Ctrl or Alt is left alone, so that Ctrl-C still quits.
+    ui.on_event(event => {
+      if event is :key(key, :plain) { answer = key }
+      answer is not none
+    })
+  })
+
+  if answer is not none { app.is_asking_to_reopen = false }
+  if answer == :char('y') { app.reopen() }
 }
 
 data Line { name: Str, costs: Usd, allocated: Usd, uncovered: Usd }

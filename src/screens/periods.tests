@@ -183,3 +183,34 @@ test "Enter looks back only at a closed period that's highlighted" {
   _ = desk.press(each("\t", "{down}", "{down}{down}"))
   expect not desk.press("\r").contains("Looking back")
 }
+
+test "r reopens the latest period as it stood, and u closes it again" {
+  var desk = Desk.new(small())
+  _ = desk.press("5cQ1\r{office_costs("1,000")}2{down}d5")
+  changed = copy desk.app.ledger
+  expect desk.press("r").contains("Everything entered since it was closed will be dropped.")
+  expect not desk.press("n").contains("dropped") and desk.app.ledger == changed
+
+  expect desk.press("ry").contains("Uncovered\n(open) 1,200.00 1,200.00 0.00")
+  expect desk.press("2").contains("Alpha 900.00 1,500.00 900.00 0.00\nBeta 300.00")
+  expect desk.press("5r").contains("There's no closed period to reopen.")
+  expect desk.app.ledger.value == Ledger.new(small())
+
+  expect desk.press("u").contains("Q1 1,200.00") and desk.app.ledger == changed
+  expect desk.press("2").contains("Alpha 1,000.00 1,500.00 600.00 400.00\n\n")
+}
+
+test "only y reopens, and any other key does nothing but cancel" {
+  var desk = third_quarter()
+  before = copy desk.app.ledger
+  _ = desk.press("r")
+  screen = desk.press(each("n", "Y", "\r", " ", "r", "u", "q", "c", "1", "\t", escape, down))
+  expect screen.contains("To date") and not screen.contains("dropped")
+  expect desk.press("y") == screen and desk.app.ledger == before and not desk.session.has_quit()
+}
+
+test "it's the latest period that's reopened, whichever row is highlighted" {
+  var desk = third_quarter()
+  expect desk.press("{each(home, down, "\t")}r").contains("Reopen Q2?")
+  expect desk.press("y").contains("Q1 1,200.00 1,200.00 0.00\n(open) 1,000.00 850.00 150.00")
+}

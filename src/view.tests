@@ -109,6 +109,12 @@ const moves: List<Text> = [
   "2",
   "3",
   "4",
+  "5",
+  "5\r",
+  "5cQ1\r",
+  "5cQ2\r",
+  "5r",
+  "5ry",
   "k",
   "a",
   "aFees\t12.34\r",
@@ -141,8 +147,8 @@ test "after any keys the totals agree, the plan reads back, and undo restores it
   }
 
   _ = desk.press(escape)
-  _ = desk.press("u".repeat(desk.app.earlier.size))
-  expect desk.app.books.plan == office()
+  _ = desk.press("5" + "u".repeat(desk.app.earlier.size))
+  expect desk.app.ledger.value == Ledger.new(office())
 }
 
 test "an order is kept, compared with another and used again" {
@@ -207,7 +213,9 @@ test "a trace shows what the cap leaves uncovered, and closes when the figures c
 test "each screen can be drawn at any size" (columns: u8, rows: u8) {
   var desk = Desk.new(office())
   desk.session.resize((Int(columns), Int(rows)))
-  for keys in ["k", "2", "\r\r", "3", "4", "1a"] { _ = desk.press(keys) }
+  for keys in ["k", "2", "\r\r", "3", "4", "5cQ1\r", "\r", "2", "5r", "n1a"] {
+    _ = desk.press(keys)
+  }
 }
 
 // A selected row is only checked at run time, and a panic in the view would fail this.

@@ -1,8 +1,9 @@
 // These tests read every table of drawn plans off a screen of 80 by 24, by row and by column.
 import random
 import ./books { Books }
-import ./desks { Desk, down, home, right }
+import ./desks { Desk, clear, down, home, right }
 import ./figures { Usd }
+import ./ledger { Ledger }
 import ./plan { Plan }
 import ./plans { drawn_plan }
 import ./route_tree { RouteTree }
@@ -497,4 +498,77 @@ test "the widest amounts leave room for names of eleven letters" {
   desk.session.resize((100, 24))
   _ = desk.press("4\t")
   desk.expect_table(comparison_table(plan, kept))
+}
+
+test "the Periods screen has each period's figures and each project's, to date" (seed: u64) {
+  var rng = random.new(seed)
+  periods = rng.between(1, 10)
+  var plan = drawn_plan(edit rng, 3, rng.between(1, 20), Usd.units(limit.units / periods))
+  if plan.services.all(service => service.cost == 0) { return }
+
+  var ledger = Ledger.new(plan)
+  for at in 1..periods {
+    ledger.close("Quarter {at}")
+    var next = ledger.open.plan
+    for row, service in plan.services { next.change_service(row, service.name, service.cost, "") }
+    ledger.enter(next)
+  }
+
+  outcomes = ledger.closed.map(period => period.books.outcome) + [ledger.open.outcome]
+  costs = plan.services.sum(service => Usd(service.cost))
+  var by_period = Table {
+    columns: [:words("Period"), :figures("Costs"), :figures("Allocated"), :figures("Uncovered")],
+  }
+
+  for at, outcome in outcomes {
+    name = if at + 1 < periods { "Quarter {at + 1}" } else { "(open)" }
+    by_period.rows.push([name, money(costs)] + sums([total(outcome)]))
+  }
+
+  whole = sums(outcomes.map(outcome => total(outcome)))
+  by_period.rows.push(["(total)", money(costs * periods)] + whole)
+
+  var by_project = Table {
+    columns: [:words("Project"), :figures("Allocated"), :figures("Uncovered")],
+  }
+
+  for at, project in plan.projects {
+    by_project.rows.push([copy project.name] + sums(outcomes.map(outcome => outcome.charges[at])))
+  }
+
+  if stranded(outcomes[0]).uncovered > 0 {
+    by_project.rows.push(["(no users)"] + sums(outcomes.map(outcome => stranded(outcome))))
+  }
+
+  by_project.rows.push(["(total)"] + whole)
+
+  var desk = Desk.of(ledger)
+  expect desk.press("5")
+    .contains("\nTo date {money(costs * periods)} = allocated {whole[0]} + uncovered {whole[1]}\n")
+  desk.expect_table(by_period)
+  _ = desk.press("\t")
+  desk.expect_table(by_project)
+}
+
+fn sums(charges: [Charge]) -> List<Text> {
+  [money(charges.sum(charge => charge.allocated)), money(charges.sum(charge => charge.uncovered))]
+}
+
+test "the widest amounts leave room for a grant's room, and for the totals to date" {
+  var plan = Plan.new()
+  plan.add_service("Payroll", 400_000_000, "")
+  plan.add_project("Star charts", :rate(figures.Rate { percent: 55.55, base: limit }))
+  plan.set_use(0, 1, 1)
+
+  var desk = Desk.new(plan)
+  expect desk.press("5cSpring 2027\r1e\t{clear}599,999,999.99\r2")
+    .contains("Star charts: allocated before 400,000,000.00, room 155,499,999.99")
+  expect desk.press("\r")
+    .contains("Star charts (cap 55.55% of 999,999,999.99, room 155,499,999.99)")
+  screen = desk.press("5")
+  expect screen.contains(
+    "To date 999,999,999.99 = allocated 555,499,999.99 + uncovered 444,500,000.00"
+  )
+  expect screen.contains("Spring 2027 400,000,000.00 400,000,000.00 0.00")
+  expect desk.press("2d5").contains("Star charts (ended) 400,000,000.00 0.00")
 }

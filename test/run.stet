@@ -49,11 +49,11 @@ fn play(turns: [Turn]) {
   if not exec.wait_for_end(child) is :exited(0) { panic("it didn't end cleanly") }
 }
 
-// 100 services and 1,000 projects, where everyone uses everything, and every figure is at its
-// limit. That's 2^99 routes to each project.
-fn large_plan() -> Text {
-  services = List.filled_by(100, at => "s{at}")
-  projects = List.filled_by(1000, at => "p{at}")
+// Everyone uses everything, and every figure is at its limit. With 100 services, that's 2^99 routes
+// to each project.
+fn large_plan(service_count: Size, project_count: Size) -> Text {
+  services = List.filled_by(service_count, at => "s{at}")
+  projects = List.filled_by(project_count, at => "p{at}")
   names = services + projects
   service_entries = services.map(name => {
     users = names.filter(user => user != name).map(user => "\"{user}\":999999999.9999")
@@ -64,11 +64,32 @@ fn large_plan() -> Text {
   "\{\"services\":[{service_entries.join(",")}],\"projects\":[{project_entries.join(",")}]}"
 }
 
+// Closes 120 periods of 10 services and 100 projects, and then starts again on that file.
+fn ten_years() {
+  io.save("plan.json", large_plan(10, 100))
+  names = List.filled_by(120, at => "5cMonth {at + 1}\r")
+  var turns = List<Turn>()
+  for keys in names {
+    turns.push(Turn { keys, shows: "Costs 0.00" })
+    turns.push(Turn { keys: "1e\t\x15100\r", shows: "Costs 100.00" })
+  }
+
+  play(turns)
+  to_date = "To date 10,000,000,011,999.90 = allocated 100,000,000.00"
+  play([
+    Turn { keys: "5", shows: to_date },
+    Turn { keys: "\r2\r", shows: "Looking back at Month 1" },
+    Turn { keys: "5r", shows: "Reopen Month 120?" },
+    Turn { keys: "y", shows: "To date 10,000,000,011,899.90" },
+    Turn { keys: "u", shows: to_date },
+  ])
+}
+
 fn main() {
   play([Turn { keys: "aPayroll\t48000\tstaff\r", shows: "Costs 48,000.00" }])
   play([Turn { keys: "", shows: "Costs 48,000.00" }])
 
-  io.save("plan.json", large_plan())
+  io.save("plan.json", large_plan(100, 1000))
   totals =
     "Costs 99,999,999,999,999.00 = allocated 1,000,000,000.00 + uncovered 99,998,999,999,999.00"
   play([
@@ -78,5 +99,9 @@ fn main() {
     Turn { keys: "2\r\r", shows: "its own cost" },
     Turn { keys: "u", shows: "Undone" },
     Turn { keys: "", shows: totals },
+    Turn { keys: "5cQ1\r", shows: "Costs 0.00" },
+    Turn { keys: "\r", shows: totals },
   ])
+
+  ten_years()
 }

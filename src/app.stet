@@ -56,6 +56,9 @@ pub type App {
     none => identical(@books, @ledger.open)
   }
 
+  // Only reopening or an undo takes a closed period away, and nothing alters one.
+  claim every pub method except [reopen, undo] { (old @ledger.closed).is_prefix_of(@ledger.closed) }
+
   // Nothing changes during a look back.
   claim every pub method { old @look is none or identical(@ledger, old @ledger) }
 
@@ -109,9 +112,11 @@ pub fn App.submit(edit self) {
     return
   }
 
+  prove @ledger.closed.is_prefix_of(changed.closed)
   subject = form.subject
   @form = none
-  @record(changed)
+  if changed != @ledger.value { @record(changed) }
+  prove (old @ledger.closed).is_prefix_of(@ledger.closed)
   match subject {
     :service(at) => @cursor.service = at else @books.plan.services.size - 1
     :project(at) => @cursor.project = at else @books.plan.projects.size - 1
@@ -138,7 +143,9 @@ pub fn App.move_service(edit self, by: Int) {
 
   var plan = @books.plan
   plan.swap_services(@cursor.service, to)
+  spec moved = plan
   @enter(plan)
+  prove @books.plan.services == moved.services
   @cursor.service = to
 }
 
@@ -183,6 +190,10 @@ pub fn App.remove_kept_order(edit self) {
 
 // The selected rows may not be in the reopened period, so each list starts from its top.
 pub fn App.reopen(edit self) {
+  spec closed = old @ledger.closed
+  claim identical(@ledger.closed, closed[..closed.size - 1])
+  claim identical(@books, closed[closed.size - 1].books)
+
   var ledger = @ledger.value
   ledger.reopen()
   @notice = "Reopened. Press u to undo."
@@ -191,6 +202,13 @@ pub fn App.reopen(edit self) {
 }
 
 fn App.enter(edit self, take plan: Plan) {
+  require @look is none
+  proved require identical(plan.accounts, @books.plan.accounts)
+
+  claim identical(@books.plan, plan) or (identical(self, old self) and plan == @books.plan)
+  claim identical(@ledger.closed, old @ledger.closed) and @cursor == old @cursor
+
+  if plan == @books.plan { return }
   var ledger = @ledger.value
   ledger.enter(plan)
   @record(ledger)
@@ -198,7 +216,8 @@ fn App.enter(edit self, take plan: Plan) {
 
 // Every change goes through here, so that it can be undone.
 fn App.record(edit self, take changed: Ledger) {
-  if changed == @ledger.value { return }
+  claim identical(@ledger.value, changed)
+
   @earlier.push(Version { ledger: @ledger, cursor: @cursor })
   @set_ledger(Frozen.of(changed))
 }

@@ -1,7 +1,7 @@
 // A plan and its outcome. The screen is drawn several times for each key, so this works them out
 // once for each change.
 import ./figures { Usd }
-import ./plan { Plan }
+import ./plan { Plan, brought_forward, is_within }
 import ./stepdown { Outcome, received, step_down }
 
 pub type Books {
@@ -15,6 +15,16 @@ pub type Books {
   claim @kept_outcomes.size == @plan.kept_orders.size
   claim every at, kept in @kept_outcomes { kept == step_down(@plan.in_kept_order(at)) }
   claim flows_downward(@plan, @outcome)
+  // What the proofs about periods need to know of it.
+  claim every at, project in @plan.projects {
+    is_within(
+      brought_forward(project, @plan.accounts.value) + @outcome.charges[at].allocated,
+      project.cap,
+    )
+  }
+  claim @outcome.charges.sum(charge => charge.allocated + charge.uncovered)
+      + @outcome.steps.sum(step => step.stranded)
+    == @plan.services.sum(service => service.cost)
 
 // What the proofs about tracing need to know of an outcome.
 spec fn flows_downward(plan: Plan, outcome: Outcome) -> Bool {

@@ -75,6 +75,8 @@ pub fn Form.for_closing(ledger: Ledger) -> Form {
 
 // Returns the ledger with the form's figures in it.
 pub fn Form.applied_to(self, take ledger: Ledger) -> Ledger fails Mistake {
+  claim if succeeds { (old ledger).closed.is_prefix_of(result.closed) }
+
   var plan = ledger.open.plan
   {
     match @subject {

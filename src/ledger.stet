@@ -2,10 +2,11 @@
 import format { Flat }
 import json { Json }
 import unicode
-import ./accounts { Account }
+import ./accounts { Account, cents_charged, cents_in, number_of }
 import ./books { Books }
 import ./figures { Usd }
-import ./plan { BadName, Plan, Saved, Unreadable }
+import ./plan { BadName, Plan, Saved, Unreadable, is_within }
+import ./route_tree { Column }
 import ./stepdown { Charge }
 
 // A closed period, as it stood at closing.
@@ -19,12 +20,58 @@ pub type Ledger {
 }
   // **Closed for good.**
   claim every method except [reopen] { (old @closed).is_prefix_of(@closed) }
+  // Each period begins with just what the periods before it charged.
+  claim begins_after(@open.plan.accounts.value, @closed)
+  claim every at, period in @closed {
+    begins_after(period.books.plan.accounts.value, @closed[..at])
+  }
+
+spec fn begins_after(opening: [Account], periods: [Frozen<Period>]) -> Bool {
+  accounts.total(opening) + stranded_in(periods) == costs_of(periods) and every number: Int {
+    every column: Column {
+      cents_in(opening, number, column) == cents_over(periods, number, column)
+    }
+  }
+}
+
+spec fn costs_of(periods: [Frozen<Period>]) -> Usd {
+  periods.sum(period => period.books.plan.services.sum(service => service.cost))
+}
+
+spec fn stranded_in(periods: [Frozen<Period>]) -> Usd {
+  periods.sum(period => period.books.outcome.steps.sum(step => step.stranded))
+}
+
+// All that these periods charged to one account.
+spec fn cents_over(periods: [Frozen<Period>], number: Int, column: Column) -> Int {
+  periods.sum(
+    period => cents_charged(period.books.plan, period.books.outcome.charges, number, column)
+  )
+}
+
+// With all that the earlier periods allocated to it, no grant in these books is beyond its cap.
+spec fn keeps_to_caps(books: Books, earlier: [Frozen<Period>]) -> Bool {
+  every at, project in books.plan.projects {
+    if project.cap is some(cap) and books.outcome.charges.get(at) is some(charge) {
+      cents_over(earlier, number_of(books.plan, at), :allocated) + charge.allocated.units
+        <= cap.limit().units
+    }
+  }
+}
+
+// **Within the cap,** now and at each closing.
+pub proof fn no_grant_is_charged_beyond_its_cap(ledger: Ledger) {
+  claim keeps_to_caps(ledger.open.value, ledger.closed)
+  claim every at, period in ledger.closed { keeps_to_caps(period.books.value, ledger.closed[..at]) }
+}
 
 pub data NoCosts {}
 
 pub fn NoCosts.message(self) -> Text { "There's nothing to close, since the costs total 0." }
 
 pub fn Ledger.new(take plan: Plan) -> Ledger {
+  require plan.accounts.is_empty()
+
   claim result.closed.is_empty() and identical(result.open.plan, plan)
 
   Ledger { open: Frozen.of(Books.new(plan)) }
@@ -32,6 +79,8 @@ pub fn Ledger.new(take plan: Plan) -> Ledger {
 
 // Takes an edited copy of the open period's plan.
 pub fn Ledger.enter(edit self, take plan: Plan) {
+  proved require identical(plan.accounts, @open.plan.accounts)
+
   claim identical(@open.plan, plan) and identical(@closed, old @closed)
 
   @open = Frozen.of(Books.new(plan))
@@ -44,6 +93,7 @@ pub fn Ledger.close(edit self, name: Str) {
     @closed.size == old @closed.size + 1
       and @closed[@closed.size - 1].name == name
       and identical(@closed[@closed.size - 1].books, old @open)
+      and identical(@open.plan, (old @open).plan.next_period((old @open).outcome.charges))
   }
 
   if @open.costs() == 0 { fail NoCosts {} }
@@ -80,14 +130,23 @@ pub data Standing { account: Account, is_ended: Bool }
 // Every project, in the order that they were added, but for those that ended without ever having a
 // share.
 pub fn Ledger.standings(self) -> List<Standing> {
+  // **To the cent,** with the pools that nobody used.
+  claim result.sum(each => each.account.allocated + each.account.uncovered) + @stranded()
+    == costs_of(@closed) + @open.plan.services.sum(service => service.cost)
+
   current = Set.of(accounts.numbers(@open.plan))
   to_date = accounts.after(@open.plan, @open.outcome.charges)
-  List
-    .filled_by(to_date.size, number => Standing {
-      account: to_date[number],
-      is_ended: not current.has(number),
-    })
-    .filter(each => not each.is_ended or each.account.allocated + each.account.uncovered > 0)
+  var standings = List<Standing>()
+  for number, account in to_date {
+    invariant standings.sum(each => each.account.allocated + each.account.uncovered)
+      == accounts.total(to_date[..number])
+
+    is_ended = not current.has(number)
+    if is_ended and account.allocated == 0 and account.uncovered == 0 { continue }
+    standings.push(Standing { account, is_ended })
+  }
+
+  standings
 }
 
 // The pools that nobody used, over all periods.

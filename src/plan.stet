@@ -125,7 +125,23 @@ pub fn Plan.room(self, at: Size) -> Usd? {
 
 // How the next period opens, if this one is closed with these charges.
 pub fn Plan.next_period(self, charges: [Charge]) -> Plan {
-  require charges.size == @projects.size
+  proved require charges.size == @projects.size
+  proved require every at, project in @projects {
+    is_within(brought_forward(project, @accounts.value) + charges[at].allocated, project.cap)
+  }
+
+  claim result.accounts.value == accounts.after(self, charges)
+  claim result.kept_orders == @kept_orders and result.ended.is_empty()
+  claim result.services.size == @services.size and result.projects.size == @projects.size
+  claim every at, service in result.services {
+    identical(service, Service { ..@services[at], cost: 0 })
+  }
+
+  claim every at, project in result.projects {
+    project.name == @projects[at].name
+      and project.cap == @projects[at].cap
+      and project.account == accounts.number_of(self, at)
+  }
 
   numbers = accounts.numbers(self)
   Plan {
@@ -326,6 +342,11 @@ pub fn Plan.change_project(edit self, at: Size, name: Str, cap: Cap?) {
 
 pub fn Plan.remove_project(edit self, at: Size) {
   require at < @projects.size
+
+  claim @ended == match (old @projects)[at].account {
+    some(account) => old @ended + [Ended { name: (old @projects)[at].name, account }]
+    none => old @ended
+  }
 
   claim @projects == (old @projects).without(at) and @kept_orders == old @kept_orders
   claim @services.size == old @services.size

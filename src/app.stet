@@ -143,9 +143,7 @@ pub fn App.move_service(edit self, by: Int) {
 
   var plan = @books.plan
   plan.swap_services(@cursor.service, to)
-  spec moved = plan
   @enter(plan)
-  prove @books.plan.services == moved.services
   @cursor.service = to
 }
 

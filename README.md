@@ -2,7 +2,8 @@
 
 A full-screen terminal program that steps shared office costs down onto sponsored projects. It empties
 one service's cost pool at a time into the remaining services and the projects, in proportion to their
-use. Then it shows where each dollar came from, and what capped grants leave uncovered.
+use. Then it shows where each dollar came from, and what capped grants leave uncovered. It bills one
+period at a time, and holds each grant to its cap across them all.
 
 ## Running it
 
@@ -11,16 +12,17 @@ use. Then it shows where each dollar came from, and what capped grants leave unc
     tmp/main tmp/try.json
 
 Each change is saved in that file at once. To start from nothing, name a file that doesn't exist yet.
-A terminal of 80 by 24 is enough while the total cost and each cap are under a billion. Names of more
+A terminal of 80 by 24 is enough while the costs to date and each cap are under a billion. Names of more
 than 11 letters may then be cut short, and so may a kept order, or a trace's "For using". Whatever is cut
 ends in `…`, and a wider terminal shows it.
 
 | Key | Screen | What you do there |
 |-|-|-|
 | `1` | Services | `a` adds a service and its cost, `e` edits and `d` deletes. `[` and `]` empty its pool earlier or later, and `k` keeps this order to compare with. |
-| `2` | Projects | `a` adds a project and its cap, such as `5,000` or `10% of 80,000`. `e` edits and `d` deletes. Enter traces its charge. |
+| `2` | Projects | `a` adds a project and its cap, such as `5,000` or `10% of 80,000`. `e` edits and `d` deletes. Enter traces its charge. The line below the list has what closed periods allocated to it, and the room that's left. |
 | `3` | Use and steps | Left and Right go through the steps. Enter sets how much the selected project or service uses that step's service. |
 | `4` | Compare | Up and Down choose a kept order to set beside the present one. Enter goes back to it, and `d` deletes it. |
+| `5` | Periods | `c` closes the open period under a name, and `r` reopens the latest closed one. Enter looks back at a closed period on screens 1 to 4, until you press `5`. The second list has each project's amounts to date. |
 
 Up and Down select a row, Tab moves between two lists, `u` undoes a change and `q` quits. A key that acts
 on a row only works while that row's list has the highlight.
@@ -36,19 +38,35 @@ stop, Left closes it, and Esc goes back.
     ▸ Bookkeeping         410 of 2,100 entries    6,283.41
     · Legal               20 of 225 hours         3,244.45
 
+A closed period is kept in the same file, under `closed_periods`. If you edit the file by hand, leave each
+project's `account` alone, since that's what ties it to its history.
+
 ## What's proved
 
-For every plan, in any order:
+For every period's plan, in any order:
 
 - The allocated and uncovered amounts add up to the original costs, to the cent.
 - No step passes anything to its own pool or to one that was emptied earlier.
 - Each share of a pool is within a cent of its exact proportion, and whoever doesn't use a service
   gets none of that pool. A pool is left unshared only if nobody that's left uses it.
-- No grant is charged beyond its cap, and nothing of its share is uncovered until it reaches that cap.
+- No grant is charged beyond its room, and nothing of its share is uncovered until it reaches that.
 - A project's allocated and uncovered amounts add up to just what the pools passed to it, and the other
   grants' caps make no difference to either.
-- The outcome that's held for the present order, and for each kept order, is that of today's figures in
-  that order.
+- The outcome that's held for the present order, and for each kept order, is that of the period's
+  figures in that order.
+
+For every history of periods:
+
+- What a grant has been allocated in all periods together is within its cap. That's so now, and was so at
+  each closing, under the cap that it had then.
+- Each period begins with just what the earlier ones allocated to each project and left uncovered.
+- The projects' amounts to date, with the pools that nobody used, add up to the costs of all periods.
+- Closing keeps the period's figures and outcome as they stood. The next period has the same services,
+  uses, projects, caps and kept orders, with costs of 0. Closing is refused only if the costs total 0 or
+  the name is blank or taken, and then nothing changes.
+- Nothing but reopening or an undo alters the closed periods. Reopening takes away just the latest, and
+  opens it as it stood. Nothing changes during a look back, which is checked on every change.
+- A project keeps its history when it's renamed, one that's added has none, and no two share one.
 
 For every trace, whichever stops are open:
 
@@ -64,19 +82,20 @@ For every edit, and every file that's accepted:
 - Moving a pool, or going back to a kept order, leaves every cost, use and cap as it was.
 - Adding, changing, renaming or deleting a service or a project leaves everyone else's costs, uses and
   caps alone, and setting a use changes just that one. A new name inherits no uses.
-- A name is refused only if it's blank or taken, and then the plan doesn't change.
-- Each change is recorded for undo, and undo brings back the plan from just before it.
-- Only a save writes a file. It writes the plan that it's given, and only asks to replace what this run
-  has read or tried to write.
+- An edit is refused only for a name that's blank or taken, or a cap below what closed periods allocated,
+  and then the plan doesn't change.
+- Each change is recorded for undo, and undo brings back every period from just before it.
+- Only a save writes a file. It writes the periods that it's given, and only asks to replace what this
+  run has read or tried to write.
 
-The proofs stop at the plan and its figures. They don't cover the keys, the screens or the file's format.
+The proofs stop at the periods and their figures. They don't cover the keys, the screens or the file's format.
 
 ## What's checked at run time
 
 - That the file hasn't changed, just before each save. Another kind of program that wrote it in the
   instant after that check wouldn't be noticed. It's checked again at the end of a run that changed it.
-- Overflow, which would take thousands of services at the largest cost, and that a selected row exists.
-  The proofs are about the calls that pass these checks.
+- Overflow, which would take thousands of services at the largest cost, counting all periods, and that a
+  selected row exists. The proofs are about the calls that pass these checks.
 
 ## What's only tested
 
@@ -85,12 +104,17 @@ The proofs stop at the plan and its figures. They don't cover the keys, the scre
   pool's sources is proved to be near its proportions.
 - That the list of where a charge began agrees with the ends of its routes, service by service.
 - Who gets an odd cent, against a slow model.
+- Which projects are listed to date, under which names and with which amounts, and that a look back shows
+  the screens and traces as they were at closing. Random histories are compared with a slow model.
+- That a file is refused if a closed period's recorded outcome doesn't follow from its figures.
 - Reading what's typed, and that each key and form makes the right edit to the highlighted row.
 - The screens. Every table is read at 80 by 24 by row and by column, on random plans of up to 10 services
   and 20 projects that cost under a billion.
-- That each change is saved at once, and that the file reads back as the same plan.
+- That each change is saved at once, and that the file reads back as the same periods.
 - Saving, including a power cut, a failing disk and two copies of the program on one file.
-- The built program, on 100 services and 1,000 projects with costs and uses at their limits.
+- The built program, on 100 services and 1,000 projects with costs and uses at their limits, and on 120
+  closed periods of 10 services and 100 projects. Its speed and memory were only measured by hand: with
+  those periods, a change takes about 40 ms to save, and keeps about 120 KB for undo.
 
 ## The code
 
@@ -98,10 +122,11 @@ The proofs stop at the plan and its figures. They don't cover the keys, the scre
 |-|-|
 | figures, plan | What the treasurer enters |
 | stepdown, books | The step-down method and its rules, and a plan with its outcomes |
+| ledger, accounts | The closed and open periods, and what each project carries forward |
 | blend, parcels, route_tree | Following a charge back |
 | outline, proofs/ | What only the proofs about tracing use |
 | app, form | The state of the interface, and its forms |
 | view, screens/ | The screens and their keys |
 | main, plan_file | Starting, loading and saving |
 
-NOTES.md has the open questions, and the smaller rules.
+NOTES.md has the rules that must always hold, and the smaller ones.

@@ -294,6 +294,14 @@ pub fn Plan.remove_service(edit self, at: Size) {
   name = copy @services[at].name
   forget_user(edit @services, name)
   for edit order in @kept_orders { order.retain(other => other != name) }
+
+  // Without this step, the proof that users are still known takes a long search.
+  prove every service in @services {
+    every user, _ in service.users {
+      user != name and user != service.name and is_party(user, old @services, @projects)
+    }
+  }
+
   @services.remove(at)
 
   // Every other service is still there, so its uses still have a known user.

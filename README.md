@@ -88,7 +88,8 @@ For every edit, and every file that's accepted:
 - Only a save writes a file. It writes the periods that it's given, and only asks to replace what this
   run has read or tried to write.
 
-The proofs stop at the periods and their figures. They don't cover the keys, the screens or the file's format.
+The proofs stop at the periods and their figures. They don't cover the keys, the screens or the file's
+format.
 
 ## What's checked at run time
 
@@ -114,7 +115,7 @@ The proofs stop at the periods and their figures. They don't cover the keys, the
 - Saving, including a power cut, a failing disk and two copies of the program on one file.
 - The built program, on 100 services and 1,000 projects with costs and uses at their limits, and on 120
   closed periods of 10 services and 100 projects. Its speed and memory were only measured by hand: with
-  those periods, a change takes about 40 ms to save, and keeps about 120 KB for undo.
+  those periods, a change takes 40 to 60 ms to save, and keeps about 120 KB for undo.
 
 ## The code
 

@@ -14,6 +14,8 @@ None. The owner has settled the earlier five, which are now the first of the oth
 6. A trace accounts for every cent of my charge, and never shows a cent that someone else paid.
 7. The figures that I entered are never lost or overwritten without my being told.
 8. A closed period's figures, charges and traces never change, unless I reopen it or undo its closing.
+9. An export has the amounts that the screen shows, and they add up to the period's costs, to the cent.
+10. A closed period exports the same text, however long after its closing.
 
 ## Other rules
 - If nobody that's left uses a service, its whole pool is uncovered, under the service's name.
@@ -32,7 +34,7 @@ None. The owner has settled the earlier five, which are now the first of the oth
 - The list to date has the projects in the order that they were added, under their latest names. A
   deleted one is marked as ended, and is left out if it had no share in any closed period.
 - A look back starts on the Services screen. Any key that would change something, `u` included, only says
-  that the period is closed.
+  that the period is closed. An export isn't a change, so it works there, and `u` passes over it.
 - Reopening drops all that was entered since the latest closing. It warns first, `y` goes ahead, and any
   other plain key cancels. Closing and reopening are each one change, which `u` undoes.
 - The file records each closed period's charges. It isn't a valid plan if they don't follow from that
@@ -59,3 +61,12 @@ None. The owner has settled the earlier five, which are now the first of the oth
   changed the file, it's never overwritten.
 - At the end of a run that changed anything, if the figures are unsaved, or the file has been changed or
   removed since they were saved, they're printed and the program exits with 1.
+- An export replaces a file of the same name with no question asked. But by rule 7 it's refused if the
+  name leads to the plan's own file, even one that isn't there yet, or to any other valid plan.
+- An export's name is used as typed, spaces and all. If it's blank, or is that of a folder, a pipe or a
+  device, or the export fails, the form stays open and says why. No half-written file is left.
+- An export has a line for each project in the screen's order, even one with nothing charged, and no total.
+  If pools that nobody used left anything uncovered, a last line has their sum, as `(no users)`.
+- In an export, the open period is `(open)`, and amounts have two decimals and no separators. Names are
+  whole and unaltered, even one that begins with `=`. One with a comma, a double quote or a line break is
+  quoted. The file is UTF-8, and each line ends in a line feed.

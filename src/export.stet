@@ -1,0 +1,33 @@
+// A period's charges, as the CSV that the bookkeeper gets.
+import csv
+import ./books { Books }
+import ./figures { Usd }
+
+data Line { project: Text, allocated: Usd, uncovered: Usd }
+
+// A line for each project, and one for the pools with no users if they left anything uncovered.
+fn lines(books: Books) -> List<Line> {
+  charges = books.outcome.charges
+  var lines = List.filled_by(charges.size, at => Line {
+    project: books.plan.projects[at].name,
+    allocated: charges[at].allocated,
+    uncovered: charges[at].uncovered,
+  })
+
+  stranded = books.outcome.stranded()
+  if stranded != 0 {
+    lines.push(Line { project: "(no users)", allocated: 0, uncovered: stranded })
+  }
+
+  lines
+}
+
+pub fn to_csv(period: Str, books: Books) -> Text {
+  var file = csv.Writer.for_programs(',', line_ending: :lf)
+  file.write_row(["Period", "Project", "Allocated", "Uncovered"])
+  for line in lines(books) {
+    file.write_row([period, line.project, line.allocated.text(), line.uncovered.text()])
+  }
+
+  file.take_text()
+}

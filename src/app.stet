@@ -1,7 +1,8 @@
 // The state of the interface, and what the treasurer can do to it. It knows nothing of the
 // terminal.
 import ./books { Books }
-import ./form { Form }
+import ./export
+import ./form { Form, Mistake }
 import ./ledger { Ledger }
 import ./plan { Plan, is_reordering }
 import ./route_tree { RouteTree }
@@ -43,6 +44,8 @@ pub type App {
   pub readonly earlier: List<Version> = [],
   pub cursor: Cursor = Cursor {},
   pub form: Form? = none,
+  // The file name that was just entered for an export, until main takes it to write the file.
+  pub export_name: Text? = none,
   // Whether the warning about reopening a period is waiting for its answer.
   pub is_asking_to_reopen: Bool = false,
   // The trace of the selected project, while it takes the place of the Projects screen.
@@ -107,6 +110,11 @@ pub fn App.users(self) -> List<Size> {
 // Enters the open form's figures and closes it, or leaves it open with its mistake.
 pub fn App.submit(edit self) {
   edit form = @form else return
+  if form.subject is :export {
+    @export_name = form.fields[0].typed
+    return
+  }
+
   changed = form.applied_to(@ledger.value) catch mistake {
     form.mistake = mistake
     return
@@ -123,7 +131,25 @@ pub fn App.submit(edit self) {
     // Uses are entered down a column, so this moves on to the next.
     :use(_, _) => if @cursor.user + 1 < @users().size { @cursor.user += 1 }
     :closing => @cursor.period = @ledger.closed.size - 1
+    :export => {}
   }
+}
+
+pub fn App.period_name(self) -> Str {
+  if @look is some(look) { @ledger.closed[look.period].name } else { "(open)" }
+}
+
+// The export of the period that's on the screen.
+pub fn App.to_csv(self) -> Text { export.to_csv(@period_name(), @books.value) }
+
+pub fn App.confirm_export(edit self, name: Str) {
+  @form = none
+  @notice = "{name} was written."
+}
+
+pub fn App.refuse_export(edit self, reason: Str) {
+  edit form = @form else panic("the export's form is open")
+  form.mistake = Mistake { field: 0, message: reason }
 }
 
 // Empties the selected pool one step earlier (-1) or later (1), if there's such a step.

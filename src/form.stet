@@ -6,8 +6,13 @@ import ./plan { BadName, CapTooLow, Plan }
 
 pub data Field { label: Text, hint: Text, typed: Text = "" }
 
-// What a form adds or changes. A position of none means a new one.
-pub type Subject = service(Size?) | project(Size?) | use(service: Size, party: Size) | closing
+// What a form is for. A position of none means a new one.
+pub type Subject =
+  | service(Size?)
+  | project(Size?)
+  | use(service: Size, party: Size)
+  | closing
+  | export
 
 pub data Mistake { field: Size, message: Text }
 
@@ -73,6 +78,14 @@ pub fn Form.for_closing(ledger: Ledger) -> Form {
   }
 }
 
+pub fn Form.for_export(period: Str) -> Form {
+  Form {
+    title: "Export the charges of {period}",
+    subject: :export,
+    fields: [Field { label: "File", hint: "such as charges.csv" }],
+  }
+}
+
 // Returns the ledger with the form's figures in it.
 pub fn Form.applied_to(self, take ledger: Ledger) -> Ledger fails Mistake {
   claim if succeeds { (old ledger).closed.is_prefix_of(result.closed) }
@@ -89,6 +102,7 @@ pub fn Form.applied_to(self, take ledger: Ledger) -> Ledger fails Mistake {
         ledger.close(@text(0))
         return ledger
       }
+      :export => return ledger
     }
   } catch e {
     fail match e {

@@ -10,6 +10,7 @@ import system
 import terminal
 import extra/term_ui as ui
 import ./app { App }
+import ./export_file
 import ./plan { Unreadable }
 import ./plan_file { PlanFile }
 import ./view
@@ -23,9 +24,10 @@ Options is cli.Cli { file as "FILE" }
 const time_to_stop = 5s
 const retry_interval = 5s
 
-// The only way that a file is written is by a save that first checks that it hasn't changed.
-claim never uses files except [file_changes.snapshot, file_changes.Snapshot.replace_if_unchanged]
+// A file is only written by a save that first checks that it hasn't changed, or by an export.
+claim never uses files except [files.read, file_changes.Snapshot.replace_if_unchanged, io.save]
 claim never uses file_changes.Snapshot.replace_if_unchanged except [PlanFile.save]
+claim never uses io.save except [export_file.save]
 
 type State { app: App, file: PlanFile }
 
@@ -37,6 +39,12 @@ fn autosave(path: Path, edit state: State) {
 
   state.app.save_problem = none
   state.file.save(path, state.app.ledger.value) catch e { state.app.save_problem = describe(e) }
+}
+
+fn export_if_asked(plan_path: Path, edit app: App) {
+  name = app.export_name.take() else return
+  export_file.save(name, app.to_csv(), plan_path) catch e { return app.refuse_export(e.reason) }
+  app.confirm_export(name)
 }
 
 // If the file has changed since this run's last save, its work may be nowhere else.
@@ -56,6 +64,7 @@ fn run_on_screen(path: Path, edit state: State) -> u8 {
     ui.run(edit state, (edit draft, edit provider) => with ui.View = edit provider {
       view.show(edit draft.app)
       autosave(path, edit draft)
+      export_if_asked(path, edit draft.app)
     })
   })
 

@@ -1,27 +1,9 @@
 // These tests run whole copies of the program on a simulated machine.
-import extra/tui
-import server/scenarios { HostProcess, becomes_true, read_file, start_command }
+import server/scenarios { becomes_true, read_file, start_command }
 import ./main
 import ./plan { Plan }
 import ./plans { file_of, small }
-
-fn start() -> HostProcess {
-  program = start_command("plan.json", has_terminal: true)
-  press(program, "", "Costs")
-  program
-}
-
-fn screen(program: HostProcess) -> Text {
-  var pane = tui.Pane.new(80, 24, 0)
-  _ = pane.push(program.terminal_output().bytes)
-  pane.frame(0).text()
-}
-
-// Types the keys, and waits for the screen to show the text.
-fn press(program: HostProcess, keys: Str, expected: Str) {
-  program.type_text(keys)
-  expect becomes_true(1s, () => screen(program).contains(expected))
-}
+import ./programs { press, screen, start }
 
 fn is_saved(text: Str) -> Bool { read_file("plan.json")?.contains(text) else false }
 

@@ -23,8 +23,8 @@ pub fn show(edit app: App) {
   })
 
   tabs(edit app)
-  if app.look is some(look) {
-    ui.label("Looking back at {app.ledger.closed[look.period].name}", style: cells.banner)
+  if app.look is not none {
+    ui.label("Looking back at {app.period_name()}", style: cells.banner)
   }
 
   match app.cursor.screen {

@@ -254,3 +254,13 @@ test "the last stop of a long route still has its name" {
   desk.session.resize((120, 24))
   expect desk.row_after("").contains(" 1,250.75 of 1,250.75 square feet ")
 }
+
+test "x exports only on the Projects screen outside a trace, and is in its line of keys" {
+  var desk = Desk.new(office())
+  _ = desk.press(each("", "5cQ1\r\r"))
+  for keys in ["1", "2", "2\r", "3", "4", "5"] {
+    expect desk.press(keys).contains("x export") == (keys == "2")
+    expect desk.press("x").contains("Export the charges") == (keys == "2")
+    expect desk.press(escape).contains("quit")
+  }
+}

@@ -24,6 +24,7 @@ pub fn show(edit app: App) {
     app.form = Form.for_project(app.books.plan, none)
   }
 
+  if ui.is_pressed(:char('x'), help: "export") { app.form = Form.for_export(app.period_name()) }
   if app.books.plan.projects.is_empty() { return }
   if is_change(edit app, :char('e'), help: "edit") {
     app.form = Form.for_project(app.books.plan, app.cursor.project)

@@ -1,0 +1,126 @@
+// These tests export from whole copies of the program on a simulated machine.
+import file_details
+import io
+import server/scenarios { HostProcess, main_host, read_file, write_file }
+import ./desks { clear, down, escape }
+import ./main
+import ./plan { Plan }
+import ./plans { file_of, sample, small }
+import ./programs { press, screen, start }
+
+const heading = "Period,Project,Allocated,Uncovered\n"
+const small_export = heading + "(open),Alpha,900.00,0.00\n(open),Beta,300.00,0.00\n"
+
+fn start_on(plan: Plan) -> HostProcess {
+  write_file("plan.json", file_of(plan))
+  start()
+}
+
+// Exports from the Projects screen, and returns the file's lines after the first.
+fn export_to(program: HostProcess, name: Str) -> Text {
+  press(program, "2x", "Export the charges")
+  press(program, "{name}\r", "{name} was written.")
+  expect not screen(program).contains("Export the charges")
+  read_file(name)?.strip_prefix(heading) else panic("there's no export in {name}")
+}
+
+fn names_in(folder: Path) -> List<Text> {
+  main_host().run_function(() => io.list_names(folder)).map(name => "{name}")
+}
+
+test "an export is written, is replaced after a correction, and isn't a change" with scenarios {
+  scenarios.run(main.main, autostart: false, () => {
+    first = start_on(sample())
+    expect export_to(first, "charges.csv") == """
+      (open),StarFit,31346.12,0.00
+      (open),GeneGraph,35000.00,11038.28
+      (open),TideModel,18000.00,3312.49
+      (open),PlotKit,15553.11,0.00
+
+      """
+    expect read_file("plan.json") == file_of(sample())
+    first.type_text("1]]q")
+    expect first.wait_for_exit(1s) == 0
+
+    second = start()
+    expect export_to(second, "charges.csv") == """
+      (open),StarFit,36643.24,0.00
+      (open),GeneGraph,35000.00,9004.62
+      (open),TideModel,18000.00,846.71
+      (open),PlotKit,14755.43,0.00
+
+      """
+    press(second, "u", "There's nothing to undo.")
+  })
+}
+
+test "a look back exports its own period, and goes on" with scenarios {
+  scenarios.run(main.main, autostart: false, () => {
+    program = start_on(small())
+    press(program, "5cQ1\r2e{clear}Gamma\r1e\t{clear}1,000\r", "Costs 1,000.00")
+    expect export_to(program, "now.csv") == "(open),Gamma,600.00,150.00\n(open),Beta,250.00,0.00\n"
+
+    press(program, "5\r", "Looking back at Q1")
+    expect export_to(program, "q1") == "Q1,Alpha,900.00,0.00\nQ1,Beta,300.00,0.00\n"
+    expect screen(program).contains("Looking back at Q1")
+
+    // It's the change before the exports that's undone.
+    press(program, "5u", "Costs 0.00")
+  })
+}
+
+test "names with commas and quotes are exported as they were typed" with scenarios {
+  scenarios.run(main.main, autostart: false, () => {
+    program = start_on(small())
+    press(program, "2{down}e \"Zoë\"\r5cMarch, 2027\r\r", "Looking back")
+    expect export_to(program, "march.csv").lines()
+      == [`"March, 2027",Alpha,900.00,0.00`, `"March, 2027","Beta ""Zoë""",300.00,0.00`]
+  })
+}
+
+test "a period with no projects can be exported" with scenarios {
+  scenarios.run(main.main, autostart: false, () => {
+    program = start_on(small())
+    press(program, "2dd", "no projects yet")
+    expect export_to(program, "out.csv") == "(open),(no users),0.00,1200.00\n"
+  })
+}
+
+test "a file's name is used as typed, wherever it leads" with scenarios {
+  name = each(" out ", "books/out.csv", "books/../plan.json.csv", "/tmp/out.csv", "~", "Zoë")
+  scenarios.run(main.main, autostart: false, () => {
+    write_file("books/notes", "")
+    expect heading + export_to(start_on(small()), name) == small_export
+  })
+}
+
+test "a name that won't do leaves the form open with the reason, and makes nothing" with scenarios {
+  scenarios.run(main.main, autostart: false, () => {
+    write_file("books/notes", "")
+    program = start_on(small())
+    before = names_in(".")
+    press(program, "2x\r", "A name can't be blank.")
+    press(program, "missing/out.csv\r", `Can't write "missing/out.csv": no such file or folder.`)
+    press(program, "{clear} \u{a0}\r", "A name can't be blank.")
+    press(program, "{clear}books\r", "That's a folder")
+    press(program, "{clear}out/\r", `Can't write "out/"`)
+    press(program, "{clear}/dev/null\r", "or a device")
+    press(program, "{clear}out.csv", "out.csv")
+
+    program.type_text(escape)
+    expect scenarios.becomes_true(1s, () => not screen(program).contains("Export the charges"))
+    expect names_in(".") == before and names_in("books") == ["notes"]
+  })
+}
+
+test "the plan's own file is never replaced, by any name, even before it's there" with scenarios {
+  name = each("plan.json", "./plan.json", "/here/plan.json", "books/../plan.json", "link")
+  saved: Text? = each(file_of(small()), none)
+  scenarios.run(main.main, autostart: false, () => {
+    write_file("books/notes", "")
+    main_host().run_function(() => file_details.make_symlink("plan.json", "link"))
+    if saved is some(text) { write_file("plan.json", text) }
+    press(start(), "2x{name}\r", "That's the file that your figures are kept in.")
+    expect read_file("plan.json") == saved
+  })
+}

@@ -3,11 +3,12 @@ import file_details { resolve_link }
 import io
 import system
 import unicode
+import ./ledger { Ledger }
 
 pub data Refusal { reason: Text }
 
 // Writes the whole text under the name as it was typed, in place of any file that's there, unless
-// that's the plan's own.
+// the treasurer's figures would be lost with it.
 pub fn save(name: Str, text: Str, plan_path: Path) fails Refusal {
   if unicode.trim(name).is_empty() { fail Refusal { reason: "A name can't be blank." } }
 
@@ -30,6 +31,15 @@ fn check_replaceable(path: Path, plan_path: Path) {
   if found.kind is not :file {
     fail Refusal { reason: "That's a folder, a pipe or a device." }
   }
+
+  if is_plan(io.read(path)) {
+    fail Refusal { reason: "That file holds another plan's figures. Choose another name." }
+  }
+}
+
+fn is_plan(contents: [u8]) -> Bool {
+  _ = Ledger.from_json(contents) catch _ { return false }
+  true
 }
 
 // `is_same_file` alone would miss a file that isn't there yet, as a plan's isn't until it's saved.

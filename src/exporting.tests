@@ -124,3 +124,16 @@ test "the plan's own file is never replaced, by any name, even before it's there
     expect read_file("plan.json") == saved
   })
 }
+
+test "another plan isn't replaced, and any other file is" with scenarios {
+  other = each("", "not an export", `{"services": 3}`)
+  scenarios.run(main.main, autostart: false, () => {
+    write_file("2026.json", file_of(sample()))
+    write_file("other.json", other)
+    program = start_on(small())
+    expect heading + export_to(program, "other.json") == small_export
+
+    press(program, "x2026.json\r", "That file holds another plan's figures.")
+    expect read_file("2026.json") == file_of(sample())
+  })
+}

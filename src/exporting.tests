@@ -137,3 +137,43 @@ test "another plan isn't replaced, and any other file is" with scenarios {
     expect read_file("2026.json") == file_of(sample())
   })
 }
+
+test "a failing disk leaves the old file or the whole new one, and Enter tries again"
+    with scenarios {
+  earlier: Text? = each("the last export", none)
+  scenarios.run(main.main, autostart: false, () => {
+    if earlier is some(text) { write_file("out.csv", text) }
+    program = start_on(small())
+    before = names_in(".")
+    scenarios.set_disk_fault(each(:full, :error, :error_after(each(0..8))), optional: true)
+    press(program, "2xout.csv\r", "out.csv")
+    scenarios.wait(1s)
+    scenarios.set_disk_fault(:ok)
+
+    if not screen(program).contains("out.csv was written.") {
+      expect read_file("out.csv") == earlier or read_file("out.csv") == small_export
+      expect names_in(".").all(name => name == "out.csv" or before.has(name))
+      expect screen(program).contains(`Can't write "out.csv"`)
+      press(program, "\r", "out.csv was written.")
+    }
+
+    expect read_file("out.csv") == small_export
+  })
+}
+
+test "an export that the screen has confirmed survives a power cut" with scenarios {
+  scenarios.run(main.main, autostart: false, () => {
+    _ = export_to(start_on(small()), "out.csv")
+    scenarios.power_loss()
+    expect read_file("out.csv") == small_export
+  })
+}
+
+test "two copies that export under one name leave one whole export" with scenarios {
+  scenarios.run(main.main, autostart: false, () => {
+    copies = [start_on(small()), start_on(Plan.new())]
+    for program in copies { program.type_text("2xout.csv\r") }
+    for program in copies { press(program, "", "out.csv was written.") }
+    expect read_file("out.csv") == small_export or read_file("out.csv") == heading
+  })
+}

@@ -9,7 +9,13 @@ import ./stepdown { Charge }
 // A grant is known by its position among all that there have ever been.
 data Grant { name: Text, cap: Usd?, is_ended: Bool = false }
 
-data Bill { name: Text, costs: Usd, charges: Map<Size, Charge>, screens: List<Text> = [] }
+data Bill {
+  name: Text,
+  costs: Usd,
+  charges: Map<Size, Charge>,
+  screens: List<Text> = [],
+  export: Text = "",
+}
 
 data Model {
   grants: List<Grant>,
@@ -72,6 +78,21 @@ fn Model.expect_to_date(self, edit desk: Desk) {
   expect screen.contains("{projects}(total) {whole}\n")
 }
 
+fn plain(amount: Usd) -> Text { "{amount.units / 100}.{(amount.units % 100).zero_pad(2)}" }
+
+// Whatever no project has a share of is in the last line, so the lines add up to the costs.
+fn Model.export_of(self, bill: Bill) -> Text {
+  var text = "Period,Project,Allocated,Uncovered\n", unused = bill.costs
+  for grant, charge in bill.charges {
+    text.add("{bill.name},{@grants[grant].name},")
+    text.add("{plain(charge.allocated)},{plain(charge.uncovered)}\n")
+    unused -= charge.share()
+  }
+
+  if unused != 0 { text.add("{bill.name},(no users),0.00,{plain(unused)}\n") }
+  text
+}
+
 // What screens 1 to 4 and each project's trace say, without the lines that a look back changes.
 fn Desk.screens(edit self) -> List<Text> {
   var visits: List<Text> = ["1{home}", "3", "4{home}", "2{home}"]
@@ -115,7 +136,8 @@ fn Model.enter_project(edit self, edit desk: Desk, row: Size?, edit rng: random.
 }
 
 fn Model.close(edit self, edit desk: Desk, name: Str) {
-  bill = Bill { ..@open_bill(desk), name, screens: desk.screens() }
+  var bill = Bill { ..@open_bill(desk), name, screens: desk.screens() }
+  bill.export = @export_of(bill)
   _ = desk.press("5c{name}\r")
   if bill.costs == 0 or @bills.any(other => other.name == name) { return }
   @bills.push(bill)
@@ -170,10 +192,11 @@ test "any history has the model's amounts, and its closed periods look as they d
     }
 
     model.expect_to_date(edit desk)
+    expect desk.app.to_csv() == model.export_of(model.open_bill(desk))
   }
 
   for at, bill in model.bills {
     _ = desk.press("5{home}{down.repeat(at)}\r")
-    expect desk.screens() == bill.screens
+    expect desk.screens() == bill.screens and desk.app.to_csv() == bill.export
   }
 }

@@ -198,6 +198,15 @@ test "the Projects screen has each charge, and the pools that nobody uses" (seed
 
   // There's room for six of them.
   expect screen.contains("no users left: {pools.first_items(6).join("; ")}") == not pools.is_empty()
+
+  // An export has the same rows, and those pools' sum.
+  var rows = table.rows.map(row => [row[0], row[3], row[4]])
+  if not pools.is_empty() {
+    rows.push(["(no users)", "0.00", money(stranded(outcome).uncovered)])
+  }
+
+  expect desk.app.to_csv().cut('\n').1
+    == rows.map(row => "(open),{row.map(cell => cell.replace(",", "")).join(",")}\n").join("")
 }
 
 test "each step has every party's use, part and share" (seed: u64) {

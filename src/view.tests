@@ -121,6 +121,7 @@ const moves: List<Text> = [
   "aLab\t5\r",
   "e",
   "ex\r",
+  "2x",
   "d",
   "[",
   "]",

@@ -1,6 +1,7 @@
 // Types into the built program, PROGRAM, on a terminal of its own, and checks what it draws.
 //
 // Keep this to what only the built program shows. Test whole screens with a ui.Session.
+import csv
 import exec
 import io
 import net
@@ -64,6 +65,15 @@ fn large_plan(service_count: Size, project_count: Size) -> Text {
   "\{\"services\":[{service_entries.join(",")}],\"projects\":[{project_entries.join(",")}]}"
 }
 
+// Checks the export of a large plan, in which every grant reaches its cap.
+fn check_export(path: Path, period: Str, project_count: Size) {
+  lines = csv.rows(io.read_text(path), ',')[1..]
+  if lines.size != project_count { panic("the export has {lines.size} projects") }
+  for at, row in lines {
+    if row[..3] != [period, "p{at}", "1000000.00"] { panic("the export has the line {row}") }
+  }
+}
+
 // Closes 120 periods of 10 services and 100 projects, and then starts again on that file.
 fn ten_years() {
   io.save("plan.json", large_plan(10, 100))
@@ -79,10 +89,13 @@ fn ten_years() {
   play([
     Turn { keys: "5", shows: to_date },
     Turn { keys: "\r2\r", shows: "Looking back at Month 1" },
+    Turn { keys: "2xfirst.csv\r", shows: "first.csv was written." },
     Turn { keys: "5r", shows: "Reopen Month 120?" },
     Turn { keys: "y", shows: "To date 10,000,000,011,899.90" },
     Turn { keys: "u", shows: to_date },
   ])
+
+  check_export("first.csv", "Month 1", 100)
 }
 
 fn main() {
@@ -101,7 +114,11 @@ fn main() {
     Turn { keys: "", shows: totals },
     Turn { keys: "5cQ1\r", shows: "Costs 0.00" },
     Turn { keys: "\r", shows: totals },
+    Turn { keys: "2x./plan.json\r", shows: "That's the file that your figures are kept in." },
+    Turn { keys: "\x15q1.csv\r", shows: "q1.csv was written." },
   ])
+
+  check_export("q1.csv", "Q1", 1000)
 
   ten_years()
 }

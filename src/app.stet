@@ -107,8 +107,13 @@ pub fn App.users(self) -> List<Size> {
     + parties.filter(at => at < services and at != @cursor.service)
 }
 
-// Enters the open form's figures and closes it, or leaves it open with its mistake.
+// Enters the open form's figures and closes it, or leaves it open with its mistake. An export's
+// form stays open until its file has been written.
 pub fn App.submit(edit self) {
+  claim if (old @form)?.subject is some(:export) {
+    identical(@ledger, old @ledger) and identical(@earlier, old @earlier)
+  }
+
   edit form = @form else return
   if form.subject is :export {
     @export_name = form.fields[0].typed
@@ -141,6 +146,14 @@ pub fn App.period_name(self) -> Str {
 
 // The export of the period that's on the screen.
 pub fn App.to_csv(self) -> Text { export.to_csv(@period_name(), @books.value) }
+
+// **The same text,** however many periods have been closed since, and whatever the open one holds.
+pub proof fn closed_period_exports_the_same(before: App, after: App) {
+  require before.ledger.closed.is_prefix_of(after.ledger.closed)
+  require before.look is some(first) and after.look is some(again) and first.period == again.period
+
+  claim before.to_csv() == after.to_csv()
+}
 
 pub fn App.confirm_export(edit self, name: Str) {
   @form = none

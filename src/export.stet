@@ -7,6 +7,21 @@ data Line { project: Text, allocated: Usd, uncovered: Usd }
 
 // A line for each project, and one for the pools with no users if they left anything uncovered.
 fn lines(books: Books) -> List<Line> {
+  spec projects = books.plan.projects
+  claim result.size == projects.size + (if books.outcome.stranded() == 0 { 0 } else { 1 })
+  claim every at, charge in books.outcome.charges {
+    result[at].project == projects[at].name
+      and result[at].allocated == charge.allocated
+      and result[at].uncovered == charge.uncovered
+  }
+
+  // The last line bills nobody.
+  claim if result.get(projects.size) is some(last) { last.allocated == 0 }
+
+  // **To the cent.**
+  claim result.sum(line => line.allocated + line.uncovered)
+    == books.plan.services.sum(service => service.cost)
+
   charges = books.outcome.charges
   var lines = List.filled_by(charges.size, at => Line {
     project: books.plan.projects[at].name,

@@ -10,6 +10,12 @@ pub data Refusal { reason: Text }
 // Writes the whole text under the name as it was typed, in place of any file that's there, unless
 // the treasurer's figures would be lost with it.
 pub fn save(name: Str, text: Str, plan_path: Path) fails Refusal {
+  claim before io.save(target, bytes) {
+    bytes == text.bytes and check_replaceable(target, plan_path) returned _
+  }
+
+  claim if succeeds { io.save returned _ }
+
   if unicode.trim(name).is_empty() { fail Refusal { reason: "A name can't be blank." } }
 
   path = system.any_path(name)
@@ -22,6 +28,8 @@ pub fn save(name: Str, text: Str, plan_path: Path) fails Refusal {
 }
 
 fn check_replaceable(path: Path, plan_path: Path) {
+  claim if succeeds { lead_to_one_file(path, plan_path) returned false }
+
   if lead_to_one_file(path, plan_path) {
     fail Refusal { reason: "That's the file that your figures are kept in. Choose another name." }
   }

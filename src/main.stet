@@ -42,6 +42,9 @@ fn autosave(path: Path, edit state: State) {
 }
 
 fn export_if_asked(plan_path: Path, edit app: App) {
+  // An export isn't a change.
+  claim identical(app.ledger, old app.ledger) and identical(app.earlier, old app.earlier)
+
   name = app.export_name.take() else return
   export_file.save(name, app.to_csv(), plan_path) catch e { return app.refuse_export(e.reason) }
   app.confirm_export(name)

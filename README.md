@@ -19,7 +19,7 @@ ends in `…`, and a wider terminal shows it.
 | Key | Screen | What you do there |
 |-|-|-|
 | `1` | Services | `a` adds a service and its cost, `e` edits and `d` deletes. `[` and `]` empty its pool earlier or later, and `k` keeps this order to compare with. |
-| `2` | Projects | `a` adds a project and its cap, such as `5,000` or `10% of 80,000`. `e` edits and `d` deletes. Enter traces its charge. The line below the list has what closed periods allocated to it, and the room that's left. |
+| `2` | Projects | `a` adds a project and its cap, such as `5,000` or `10% of 80,000`. `e` edits and `d` deletes. Enter traces its charge, and `x` exports the period's charges. The line below the list has what closed periods allocated to it, and the room that's left. |
 | `3` | Use and steps | Left and Right go through the steps. Enter sets how much the selected project or service uses that step's service. |
 | `4` | Compare | Up and Down choose a kept order to set beside the present one. Enter goes back to it, and `d` deletes it. |
 | `5` | Periods | `c` closes the open period under a name, and `r` reopens the latest closed one. Enter looks back at a closed period on screens 1 to 4, until you press `5`. The second list has each project's amounts to date. |
@@ -38,7 +38,18 @@ stop, Left closes it, and Esc goes back.
     ▸ Bookkeeping         410 of 2,100 entries    6,283.41
     · Legal               20 of 225 hours         3,244.45
 
-A closed period is kept in the same file, under `closed_periods`. If you edit the file by hand, leave each
+To give the bookkeeper a period's charges, press `x` on the Projects screen and enter a file name, such as
+`charges.csv`. That exports the period that's shown, so look back first for a closed one. A relative name
+is taken from the folder where you started the program. A file of that name is replaced with no question
+asked, but one that holds a plan is refused. Pools that nobody used share a last line, `(no users)`.
+
+    Period,Project,Allocated,Uncovered
+    (open),StarFit,31346.12,0.00
+    (open),GeneGraph,35000.00,11038.28
+    (open),TideModel,18000.00,3312.49
+    (open),PlotKit,15553.11,0.00
+
+A closed period is kept in the plan's file, under `closed_periods`. If you edit the file by hand, leave each
 project's `account` alone, since that's what ties it to its history.
 
 ## What's proved
@@ -75,6 +86,14 @@ For every trace, whichever stops are open:
 - At any pool, no cent is in two projects' traces, or is both allocated and uncovered, or reaches a
   project by two routes.
 
+For every export:
+
+- Its lines have each project's name and amounts, in order, and one more only if unused pools left
+  something uncovered. They add up to the period's costs, to the cent. Writing them out is only tested.
+- A closed period gives the same text, whatever has been entered or closed since. That it does so after a
+  restart is only tested.
+- It changes no period, and adds nothing to undo.
+
 For every edit, and every file that's accepted:
 
 - No two services or projects have the same name, every user of a service is a project or another
@@ -85,16 +104,17 @@ For every edit, and every file that's accepted:
 - An edit is refused only for a name that's blank or taken, or a cap below what closed periods allocated,
   and then the plan doesn't change.
 - Each change is recorded for undo, and undo brings back every period from just before it.
-- Only a save writes a file. It writes the periods that it's given, and only asks to replace what this
-  run has read or tried to write.
+- Only a save or an export writes a file. A save writes the periods that it's given, and only asks to
+  replace what this run has read or tried to write.
 
-The proofs stop at the periods and their figures. They don't cover the keys, the screens or the file's
-format.
+The proofs stop at the periods and their figures. They don't cover the keys, the screens or the files'
+formats.
 
 ## What's checked at run time
 
 - That the file hasn't changed, just before each save. Another kind of program that wrote it in the
   instant after that check wouldn't be noticed. It's checked again at the end of a run that changed it.
+- That an export's name doesn't lead to the plan's file or to another plan, just before each export.
 - Overflow, which would take thousands of services at the largest cost, counting all periods, and that a
   selected row exists. The proofs are about the calls that pass these checks.
 
@@ -113,6 +133,8 @@ format.
   and 20 projects that cost under a billion.
 - That each change is saved at once, and that the file reads back as the same periods.
 - Saving, including a power cut, a failing disk and two copies of the program on one file.
+- That an export is of the period that's shown, and has the screen's amounts, on random plans and
+  histories. Its quoting, which names are refused, a failing disk and two copies exporting to one file.
 - The built program, on 100 services and 1,000 projects with costs and uses at their limits, and on 120
   closed periods of 10 services and 100 projects. Its speed and memory were only measured by hand: with
   those periods, a change takes 40 to 60 ms to save, and keeps about 120 KB for undo.
@@ -126,6 +148,7 @@ format.
 | ledger, accounts | The closed and open periods, and what each project carries forward |
 | blend, parcels, route_tree | Following a charge back |
 | outline, proofs/ | What only the proofs about tracing use |
+| export, export_file | A period's charges as CSV, and writing them to a file |
 | app, form | The state of the interface, and its forms |
 | view, screens/ | The screens and their keys |
 | main, plan_file | Starting, loading and saving |

@@ -41,7 +41,7 @@ stop, Left closes it, and Esc goes back.
 To give the bookkeeper a period's charges, press `x` on the Projects screen and enter a file name, such as
 `charges.csv`. That exports the period that's shown, so look back first for a closed one. A relative name
 is taken from the folder where you started the program. A file of that name is replaced with no question
-asked, but one that holds a plan is refused. Pools that nobody used share a last line, `(no users)`.
+asked, unless it holds a valid plan. Pools that nobody used share a last line, `(no users)`.
 
     Period,Project,Allocated,Uncovered
     (open),StarFit,31346.12,0.00
@@ -54,75 +54,79 @@ project's `account` alone, since that's what ties it to its history.
 
 ## What's proved
 
-For every period's plan, in any order:
+The proofs are about the figures that the program holds once it has read them. The keys, the forms, the
+screens, and the text that's saved, loaded or exported are only tested.
+
+For every period, with the pools in any order:
 
 - The allocated and uncovered amounts add up to the original costs, to the cent.
 - No step passes anything to its own pool or to one that was emptied earlier.
 - Each share of a pool is within a cent of its exact proportion, and whoever doesn't use a service
   gets none of that pool. A pool is left unshared only if nobody that's left uses it.
-- No grant is charged beyond its room, and nothing of its share is uncovered until it reaches that.
+- No grant is charged beyond its room, which is its cap less what closed periods allocated to it. None of
+  its share is uncovered until that room is used up.
 - A project's allocated and uncovered amounts add up to just what the pools passed to it, and the other
   grants' caps make no difference to either.
-- The outcome that's held for the present order, and for each kept order, is that of the period's
-  figures in that order.
+- The charges are never out of date, in the present order or in a kept one.
 
 For every history of periods:
 
-- What a grant has been allocated in all periods together is within its cap. That's so now, and was so at
-  each closing, under the cap that it had then.
+- What a project has been allocated in all periods together is within its cap. That's so now, and was so
+  at each closing, under the cap that it had then.
+- A project keeps its history when it's renamed, and no two share one. One that's added has none, so a
+  grant that's deleted and added again can be charged its whole cap a second time.
 - Each period begins with just what the earlier ones allocated to each project and left uncovered.
 - The projects' amounts to date, with the pools that nobody used, add up to the costs of all periods.
 - Closing keeps the period's figures and outcome as they stood. The next period has the same services,
   uses, projects, caps and kept orders, with costs of 0. Closing is refused only if the costs total 0 or
   the name is blank or taken, and then nothing changes.
-- Nothing but reopening or an undo alters the closed periods. Reopening takes away just the latest, and
-  opens it as it stood. Nothing changes during a look back, which is checked on every change.
-- A project keeps its history when it's renamed, one that's added has none, and no two share one.
+- While the program runs, nothing but reopening or an undo alters the closed periods. Reopening opens just
+  the latest, as it stood at closing.
+- Nothing changes during a look back. That's checked on every change.
 
 For every trace, whichever stops are open:
 
 - Its rows add up to the project's allocated and uncovered amounts, and so does the list of where they
   began. The rows under an open stop add up to that stop.
-- At any pool, no cent is in two projects' traces, or is both allocated and uncovered, or reaches a
-  project by two routes.
+- No cent of a pool is counted twice, whether in two projects' traces, on two routes to one project, or
+  as both allocated and uncovered.
 
 For every export:
 
 - Its lines have each project's name and amounts, in order, and one more only if unused pools left
-  something uncovered. They add up to the period's costs, to the cent. Writing them out is only tested.
-- A closed period gives the same text, whatever has been entered or closed since. That it does so after a
-  restart is only tested.
+  something uncovered. They add up to the period's costs, to the cent.
+- While a period stays closed it gives the same text, whatever has been entered or closed since. That it
+  does so after a restart is only tested.
 - It changes no period, and adds nothing to undo.
 
-For every edit, and every file that's accepted:
+For every edit and save:
 
-- No two services or projects have the same name, every user of a service is a project or another
-  service, and each kept order has each service once. A library says which names count as the same.
+- No two services or projects have the same name, even in different case. Every user of a service is a
+  project or another service, and each kept order has each service once. That's so of a loaded file too.
 - Moving a pool, or going back to a kept order, leaves every cost, use and cap as it was.
 - Adding, changing, renaming or deleting a service or a project leaves everyone else's costs, uses and
-  caps alone, and setting a use changes just that one. A new name inherits no uses.
-- An edit is refused only for a name that's blank or taken, or a cap below what closed periods allocated,
-  and then the plan doesn't change.
-- Each change is recorded for undo, and undo brings back every period from just before it.
-- Only a save or an export writes a file. A save writes the periods that it's given, and only asks to
-  replace what this run has read or tried to write.
-
-The proofs stop at the periods and their figures. They don't cover the keys, the screens or the files'
-formats.
+  caps alone, except that a deleted service's uses go with it. Setting a use changes just that one. A
+  service or project that's added starts with no uses.
+- If its figures can be read and are in range, an edit is refused only for a name that's blank or taken,
+  or a cap below what closed periods allocated. Then the plan doesn't change.
+- Each change in this run can be undone, which puts every period back as it was just before.
+- Only a save or an export writes a file. A save never writes without first checking that nothing else
+  has changed the plan's file.
 
 ## What's checked at run time
 
 - That the file hasn't changed, just before each save. Another kind of program that wrote it in the
   instant after that check wouldn't be noticed. It's checked again at the end of a run that changed it.
-- That an export's name doesn't lead to the plan's file or to another plan, just before each export.
+- That an export's name doesn't lead to the plan's file or to another valid plan, just before each export.
+  A damaged plan is replaced like any other file.
 - Overflow, which would take thousands of services at the largest cost, counting all periods, and that a
   selected row exists. The proofs are about the calls that pass these checks.
 
 ## What's only tested
 
 - That each figure in a trace is within two cents for each service of what a calculator gives, on random
-  plans of up to 24 services. That isn't so for every plan (see NOTES.md). Only a single blend of a
-  pool's sources is proved to be near its proportions.
+  plans of up to 24 services. A contrived plan's trace can be dollars off (see NOTES.md), though it still
+  adds up and the charges are right.
 - That the list of where a charge began agrees with the ends of its routes, service by service.
 - Who gets an odd cent, against a slow model.
 - Which projects are listed to date, under which names and with which amounts, and that a look back shows

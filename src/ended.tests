@@ -1,0 +1,51 @@
+// What becomes of a project that's deleted, when its name is used again.
+import ./desks { Desk, clear, down, escape, home }
+import ./ledger { Ledger }
+import ./plans { small }
+
+fn restarted(desk: Desk) -> Desk { Desk.of(Ledger.from_json(desk.app.ledger.to_json())) }
+
+// The small plan is closed as Q1, and Alpha has been deleted since.
+fn without_alpha() -> Desk {
+  var desk = Desk.new(small())
+  _ = desk.press("5cQ1\r2d")
+  desk
+}
+
+test "a grant that's deleted and added again comes back with its history" {
+  var desk = restarted(without_alpha())
+  expect desk.press("2aALPHA\t800\r").contains("The cap can't be below the 900.00 that")
+
+  screen = desk.press("{clear}1,500\r")
+  expect screen.contains("Beta 0.00 none 0.00 0.00\nALPHA 0.00 1,500.00 0.00 0.00")
+  expect screen.contains("ALPHA: allocated before 900.00, room 600.00")
+  expect screen.contains("ALPHA had ended, and is back with its history.")
+  expect desk.press("3").contains("ALPHA project 0 ")
+  expect desk.press("{down}\r3\r1e\t{clear}1,200\r2")
+    .contains("ALPHA 900.00 1,500.00 600.00 300.00")
+
+  if each(false, true) { desk = restarted(desk) }
+  expect desk.press("5").contains("Uncovered\nALPHA 1,500.00 300.00\nBeta 600.00 0.00\n(total)")
+  _ = desk.press("{home}\r")
+  expect desk.app.to_csv().lines()[1] == "Q1,Alpha,900.00,0.00"
+}
+
+test "no project is renamed to an ended one's name, and a new name is a new grant" {
+  var desk = without_alpha()
+  expect desk.press("e{clear}alpha\r").contains("Alpha is an ended project's name.")
+  _ = desk.press(escape)
+
+  screen = desk.press("aAlpha 2028\t1,500\r")
+  expect screen.contains("Alpha 2028: allocated before 0.00, room 1,500.00")
+  expect not screen.contains("is back")
+  expect desk.press("5").contains("Alpha (ended) 900.00 0.00\nBeta 300.00")
+  expect not desk.press("2aAlpha\r5").contains("ended")
+  expect desk.press("u5").contains("Alpha (ended) 900.00 0.00")
+}
+
+test "a grant that reached its cap has no room when it comes back, periods later" {
+  var desk = Desk.new(small())
+  costs = "1e\t{clear}1,200\r"
+  _ = desk.press("5cQ1\r{costs}5cQ2\r2d{costs}5cQ3\r{costs}")
+  expect desk.press("2aAlpha\t1,500\r3{down}\r3\r2").contains("Alpha 900.00 1,500.00 0.00 900.00")
+}

@@ -6,8 +6,9 @@ import ./ledger { Ledger }
 import ./plans { office }
 import ./stepdown { Charge }
 
-// A grant is known by its position among all that there have ever been.
-data Grant { name: Text, cap: Usd?, is_ended: Bool = false }
+// A grant is known by its position among all that there have ever been. The Projects screen has
+// them in the order of their ranks.
+data Grant { name: Text, cap: Usd?, is_ended: Bool = false, rank: Int = 0 }
 
 data Bill {
   name: Text,
@@ -25,7 +26,7 @@ data Model {
 
 fn Model.current(self) -> List<Size> {
   every_grant: List<Size> = List.filled_by(@grants.size, at => at)
-  every_grant.filter(at => not @grants[at].is_ended)
+  every_grant.filter(at => not @grants[at].is_ended).sorted_by(at => @grants[at].rank)
 }
 
 fn charged(bills: [Bill], grant: Size) -> Charge {
@@ -111,27 +112,41 @@ fn tall_desk(take ledger: Ledger) -> Desk {
 }
 
 // Few names, so that they're often used again.
-const names: List<Text> = ["Stars", "Genes", "Tides", "Plots"]
+const names: List<Text> = ["Stars", "STARS", "Genes", "genes", "Tides", "Plots"]
+
+fn Grant.is_named(self, name: Str) -> Bool { @name.equals_no_case_ascii(name) }
+
+fn Model.last_listed_as_ended(self, name: Str) -> Size? {
+  every_grant: List<Size> = List.filled_by(@grants.size, at => at)
+  every_grant.find_last_where(
+    at => @grants[at].is_ended and @grants[at].is_named(name) and charged(@bills, at).share() > 0
+  )
+}
 
 // Adds a project, or changes the one in this row. Its cap is often right at what it was allocated.
 fn Model.enter_project(edit self, edit desk: Desk, row: Size?, edit rng: random.Rng) {
-  grant = if row is some(at) { @current()[at] } else { @grants.size }
-  before = charged(@bills, grant).allocated
   name = names[rng.below(names.size)]
+  ended = @last_listed_as_ended(name)
+  grant = if row is some(at) { @current()[at] } else { ended else @grants.size }
+  before = charged(@bills, grant).allocated
   caps: List<Usd?> = [none, before, max(before - 0.01, 0), before + Usd.units(rng.below(200_000))]
   cap = caps[rng.below(caps.size)]
   opening = if row is some(at) { "{home}{down.repeat(at)}e" } else { "a" }
   screen =
     desk.press("2{opening}{clear}{name}\t{clear}{cap.map(known => dollars(known)) else ""}\r")
 
-  if @current().any(other => other != grant and @grants[other].name == name) {
+  if @current().any(other => other != grant and @grants[other].is_named(name)) {
     expect screen.contains("already in use")
+  } else if row is not none and ended is not none and not @grants[grant].is_named(name) {
+    expect screen.contains("is an ended project's name")
   } else if cap is some(known) and known < before {
     expect screen.contains("below the {dollars(before)} ")
   } else if row is none {
-    @grants.push(Grant { name, cap })
+    expect screen.contains("is back with its history") == (ended is not none)
+    added = Grant { name, cap, rank: @grants.sum(each => each.rank) + 1 }
+    if ended is none { @grants.push(added) } else { @grants[grant] = added }
   } else {
-    @grants[grant] = Grant { name, cap }
+    @grants[grant] = Grant { ..@grants[grant], name, cap }
   }
 }
 

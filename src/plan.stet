@@ -46,6 +46,36 @@ pub type Plan {
     is_within(brought_forward(project, @accounts.value), project.cap)
   }
   claim every method { identical(@accounts, old @accounts) }
+  // **No fresh start.** A project only comes to have an ended grant's name by being that grant.
+  claim every method {
+    every project in @projects { had_its_name(old self, project) or is_no_namesake(old self, project) }
+  }
+
+// The account has had a share, no project has it now, and this was its last name, in any case.
+pub spec fn is_ended_as(plan: Plan, number: Int, name: Str) -> Bool {
+  account = plan.accounts.get(number) else return false
+  account.allocated + account.uncovered > 0
+    and plan.projects.all(project => project.account != number)
+    and not are_distinct(
+      plan.ended.last_where(ended => ended.account == number)?.name else account.name,
+      name,
+    )
+}
+
+spec fn has_ended(plan: Plan, name: Str) -> Bool {
+  any number in 0..plan.accounts.size { is_ended_as(plan, number, name) }
+}
+
+spec fn had_its_name(plan: Plan, project: Project) -> Bool {
+  plan.projects.any(was => was.account == project.account and not are_distinct(was.name, project.name))
+}
+
+// If a grant has ended under this project's name, the project has the account of one that did.
+spec fn is_no_namesake(plan: Plan, project: Project) -> Bool {
+  if has_ended(plan, project.name) {
+    project.account is some(number) and is_ended_as(plan, number, project.name)
+  }
+}
 
 spec fn have_own_accounts(projects: [Project], accounts: Int) -> Bool {
   every at, project in projects {

@@ -1,12 +1,13 @@
 # Notes
 
 ## Open questions about the spec
-None. The owner has settled the earlier five, which are now the first of the other rules.
+None. The owner has settled the earlier ones.
 
 ## Rules that must always hold
 1. In each period, and to date, what's allocated and what's uncovered add up to the costs, to the cent.
 2. An emptied pool never receives more.
-3. Over all periods together, no grant is charged beyond its cap.
+3. Over all periods together, no grant is charged beyond its cap, even if I delete it and add it again
+   under its name.
 4. What one grant can't cover is shown as uncovered, and is never moved onto another project or into
    another period, even if the cap is raised.
 5. My share of a service's pool is in proportion to my use of it, to within a cent, and is nothing if I
@@ -30,7 +31,12 @@ None. The owner has settled the earlier five, which are now the first of the oth
   go by it. A cap below what they allocated is refused, with that amount, and so is a file that has one.
 - A period isn't closed if its costs total 0, or under a name that's blank or a closed period's in any
   case. The next one opens with every cost at 0, and all else the same.
-- A renamed project keeps its history, and one that's added has none, whatever its name.
+- A renamed project keeps its history. Adding one under the name of one that's listed as ended, in any
+  case, brings that one back with its history, and the screen says so. If several have that name, it's the
+  last listed. It takes the name and cap as typed, has no uses, comes last on the Projects screen, and keeps
+  its row in the list to date. Under any other name, a project that's added has no history.
+- Renaming a project to a listed ended one's name is refused. If a file already has a project and an ended
+  one of the same name, they stay apart, and that project's cap and the case of its name can still be changed.
 - The list to date has the projects in the order that they were added, under their latest names. A
   deleted one is marked as ended, and is left out if it had no share in any closed period.
 - A look back starts on the Services screen. Any key that would change something, `u` included, only says
@@ -41,7 +47,7 @@ None. The owner has settled the earlier five, which are now the first of the oth
   period's figures. A file with no periods in it is one open period.
 - Use by a service whose pool is already empty doesn't count, and the pool is split among the rest.
 - Shares are rounded down, and the odd cents go to those that lost the most. In a tie they go to the
-  services in their order, and then to the projects in the order that they were added.
+  services in their order, and then to the projects in the Projects screen's order.
 - A trace is indented by four levels at most. A deeper row says how much deeper, as in `+2`.
 - A trace leaves out a route whose amount is rounded to nothing.
 - Costs and caps run from 0 to 999,999,999,999.99, rates to 999.99%, and uses to 999,999,999.9999. A

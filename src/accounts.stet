@@ -10,6 +10,8 @@ pub type Total = Usd where it >= 0
 // The name is the project's latest.
 pub data Account { name: Text, allocated: Total = 0, uncovered: Total = 0 }
 
+pub fn Account.has_had_share(self) -> Bool { @allocated > 0 or @uncovered > 0 }
+
 // The number of a project's account. Those that have none yet take the next ones.
 pub spec fn number_of(plan: Plan, at: Int) -> Int {
   project = plan.projects.get(at) else return -1

@@ -132,7 +132,14 @@ pub fn App.submit(edit self) {
   prove (old @ledger.closed).is_prefix_of(@ledger.closed)
   match subject {
     :service(at) => @cursor.service = at else @books.plan.services.size - 1
-    :project(at) => @cursor.project = at else @books.plan.projects.size - 1
+    :project(some(at)) => @cursor.project = at
+    :project(none) => {
+      @cursor.project = @books.plan.projects.size - 1
+      added = @books.plan.projects[@cursor.project]
+      if added.account is not none {
+        @notice = "{added.name} had ended, and is back with its history. Press u to undo."
+      }
+    }
     // Uses are entered down a column, so this moves on to the next.
     :use(_, _) => if @cursor.user + 1 < @users().size { @cursor.user += 1 }
     :closing => @cursor.period = @ledger.closed.size - 1

@@ -49,3 +49,45 @@ test "a grant that reached its cap has no room when it comes back, periods later
   _ = desk.press("5cQ1\r{costs}5cQ2\r2d{costs}5cQ3\r{costs}")
   expect desk.press("2aAlpha\t1,500\r3{down}\r3\r2").contains("Alpha 900.00 1,500.00 0.00 900.00")
 }
+
+test "a grant comes back under its last name, however often it's deleted" {
+  var desk = Desk.new(small())
+  _ = desk.press("5cQ1\r2e{clear}Gamma\rd")
+  for _ in 0..3 {
+    desk = restarted(desk)
+    expect desk.press("2agamma\r").contains("gamma: allocated before 900.00, no cap")
+    desk = restarted(desk)
+    expect desk.press("2{down}d5").contains("gamma (ended) 900.00 0.00\nBeta 300.00 0.00\n(total)")
+  }
+}
+
+test "a grant whose share was all uncovered comes back, and one that isn't listed doesn't" {
+  var desk = Desk.new(small())
+  _ = desk.press("2e\t{clear}0\raIdle\r5cQ1\r2{home}ddd")
+  expect not desk.press("aIdle\r").contains("is back")
+  expect desk.press("aAlpha\t0\r").contains("is back")
+  expect desk.press("5").contains("Alpha 0.00 900.00\nBeta (ended) 300.00 0.00\nIdle 0.00 0.00")
+}
+
+// Earlier versions let Beta be renamed to the ended Alpha's name.
+fn with_two_alphas() -> Desk {
+  var desk = without_alpha()
+  _ = desk.press("e{clear}Namesake\r1e\t{clear}1,000\r")
+  Desk.of(Ledger.from_json(desk.app.ledger.to_json().replace("Namesake", "Alpha")))
+}
+
+test "a project that already has an ended one's name stays apart from it, and can be changed" {
+  var desk = with_two_alphas()
+  expect desk.press("5").contains("Alpha (ended) 900.00 0.00\nAlpha 1,300.00 0.00")
+  expect desk.press("2aAlpha\r").contains("The name Alpha is already in use.")
+  _ = desk.press(escape)
+  expect desk.press("e{clear}ALPHA\t500\r").contains("ALPHA: allocated before 300.00, room 200.00")
+  expect desk.press("5").contains("Alpha (ended) 900.00 0.00\nALPHA 500.00 800.00")
+}
+
+test "of two ended projects with one name, the last listed comes back" {
+  var desk = with_two_alphas()
+  _ = desk.press(each("2d", "2d5cQ2\r2"))
+  expect desk.press("aalpha\r").contains("alpha: allocated before 300.00, no cap")
+  expect restarted(desk).press("5").contains("Alpha (ended) 900.00 0.00\nalpha 300.00 0.00")
+}

@@ -142,7 +142,7 @@ pub fn Ledger.standings(self) -> List<Standing> {
       == accounts.total(to_date[..number])
 
     is_ended = not current.has(number)
-    if is_ended and account.allocated == 0 and account.uncovered == 0 { continue }
+    if is_ended and not account.has_had_share() { continue }
     standings.push(Standing { account, is_ended })
   }
 

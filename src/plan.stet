@@ -31,7 +31,7 @@ pub type Plan {
   pub readonly projects: List<Project> = [],
   // Other orders to compare with.
   pub readonly kept_orders: List<Order> = [],
-  // The projects that were deleted in this period.
+  // The projects that were deleted in this period, and haven't been brought back.
   pub readonly ended: List<Ended> = [],
   // What the earlier periods charged.
   pub readonly accounts: Frozen<List<Account>> = Frozen.of([]),
@@ -48,7 +48,9 @@ pub type Plan {
   claim every method { identical(@accounts, old @accounts) }
   // **No fresh start.** A project only comes to have an ended grant's name by being that grant.
   claim every method {
-    every project in @projects { had_its_name(old self, project) or is_no_namesake(old self, project) }
+    every project in @projects {
+      had_its_name(old self, project) or is_no_namesake(old self, project)
+    }
   }
 
 // The account has had a share, no project has it now, and this was its last name, in any case.
@@ -67,7 +69,9 @@ spec fn has_ended(plan: Plan, name: Str) -> Bool {
 }
 
 spec fn had_its_name(plan: Plan, project: Project) -> Bool {
-  plan.projects.any(was => was.account == project.account and not are_distinct(was.name, project.name))
+  plan.projects.any(
+    was => was.account == project.account and not are_distinct(was.name, project.name)
+  )
 }
 
 // If a grant has ended under this project's name, the project has the account of one that did.
@@ -119,12 +123,13 @@ spec fn has_each_once(order: [Text], services: [Service]) -> Bool {
   is_permutation(order, services.map(service => service.name))
 }
 
-pub type BadName = blank | taken(Text)
+pub type BadName = blank | taken(Text) | ended(Text)
 
 pub fn BadName.message(self) -> Text {
   match self {
     :blank => "A name can't be blank."
     :taken(name) => "The name {name} is already in use."
+    :ended(name) => "{name} is an ended project's name. A new grant needs a new name."
   }
 }
 
@@ -340,10 +345,41 @@ pub fn Plan.remove_service(edit self, at: Size) {
   }
 }
 
+// The last project that's listed as ended under this name, in any case.
+fn Plan.find_ended(self, name: Str) -> Ended? {
+  claim if result is some(found) { is_ended_as(self, found.account, name) }
+  claim every number in 0..@accounts.size {
+    if is_ended_as(self, number, name) { result is some(found) and number <= found.account }
+  }
+
+  key = unicode.name_key(name)
+  for number, account in reverse @accounts.value {
+    if not account.has_had_share() or @projects.any(project => project.account == number) {
+      continue
+    }
+
+    latest = @ended.last_where(ended => ended.account == number)?.name else account.name
+    if unicode.name_key(latest) == key { return Ended { name: latest, account: number } }
+  }
+
+  none
+}
+
+fn Plan.check_cap(self, project: Project) {
+  claim succeeds == is_within(brought_forward(project, @accounts.value), project.cap)
+
+  number = project.account else return
+  allocated = @accounts[number].allocated
+  if project.cap is some(cap) and cap.limit() < allocated { fail CapTooLow { allocated } }
+}
+
+// Under an ended project's name, this brings that one back.
 pub fn Plan.add_project(edit self, name: Str, cap: Cap?) {
-  claim succeeds == is_free(old self, name, none)
+  spec added = Project { name, cap, account: (old self).find_ended(name)?.account }
+  claim succeeds
+    == (is_free(old self, name, none) and is_within(brought_forward(added, @accounts.value), cap))
   claim if fails { identical(self, old self) }
-  claim if succeeds { @projects == old @projects + [Project { name, cap }] }
+  claim if succeeds { @projects == old @projects + [added] }
   claim identical(@services, old @services) and @kept_orders == old @kept_orders
 
   // It doesn't inherit the uses of anyone who had its name.
@@ -352,15 +388,21 @@ pub fn Plan.add_project(edit self, name: Str, cap: Cap?) {
   }
 
   @check_name(name)
-  @projects.push(Project { name, cap })
+  project = Project { name, cap, account: @find_ended(name)?.account }
+  @check_cap(project)
+  @ended.retain(ended => ended.account != project.account)
+  @projects.push(project)
 }
 
 pub fn Plan.change_project(edit self, at: Size, name: Str, cap: Cap?) {
   require at < @projects.size
 
   spec was = (old @projects)[at]
+  spec takes_ended_name = are_distinct(was.name, name) and has_ended(old self, name)
   claim succeeds
-    == (is_free(old self, name, was.name) and is_within(brought_forward(was, @accounts.value), cap))
+    == (is_free(old self, name, was.name)
+      and not takes_ended_name
+      and is_within(brought_forward(was, @accounts.value), cap))
   claim if fails { identical(self, old self) }
   claim if succeeds {
     @projects == (old @projects).with_item_at(at, Project { name, cap, account: was.account })
@@ -371,11 +413,15 @@ pub fn Plan.change_project(edit self, at: Size, name: Str, cap: Cap?) {
   claim every each, service in @services { differ_only_in_users(service, (old @services)[each]) }
 
   @check_name(name, replaces: @projects[at].name)
-  allocated = @allocated_before(at)
-  if cap is some(known) and known.limit() < allocated { fail CapTooLow { allocated } }
 
+  // In an older plan it may have an ended one's name already, and then it can keep that.
+  is_renamed = unicode.name_key(name) != unicode.name_key(@projects[at].name)
+  if is_renamed and @find_ended(name) is some(ended) { fail BadName.ended(ended.name) }
+
+  changed = Project { ..@projects[at], name, cap }
+  @check_cap(changed)
   rename_user(edit @services, @projects[at].name, name)
-  @projects[at] = Project { ..@projects[at], name, cap }
+  @projects[at] = changed
 }
 
 pub fn Plan.remove_project(edit self, at: Size) {

@@ -1,7 +1,7 @@
 // What each project has been charged in the periods so far. A project gets an account when its
 // first period is closed, and is known from then on by that account's number, whatever its name.
 import ./figures { Usd }
-import ./plan { Plan, brought_forward }
+import ./plan { Plan, brought_forward, last_name }
 import ./route_tree { Column }
 import ./stepdown { Charge }
 
@@ -80,12 +80,19 @@ pub fn after(plan: Plan, charges: [Charge]) -> List<Account> {
       and account.allocated == brought_forward(project, plan.accounts.value) + charges[at].allocated
   }
 
+  claim every number, account in plan.accounts.value {
+    if plan.projects.all(project => project.account != number) {
+      result[number] == Account { ..account, name: last_name(plan.ended, number) else account.name }
+    }
+  }
+
   var accounts = copy plan.accounts.value
-  for project in plan.ended {
+  for at, project in plan.ended {
     invariant accounts.size == plan.accounts.size and total(accounts) == total(plan.accounts.value)
     invariant every number, account in accounts {
       account.allocated == plan.accounts[number].allocated
         and account.uncovered == plan.accounts[number].uncovered
+        and account.name == (last_name(plan.ended[..at], number) else plan.accounts[number].name)
     }
 
     accounts[project.account].name = project.name
@@ -111,6 +118,12 @@ pub fn after(plan: Plan, charges: [Charge]) -> List<Account> {
           == brought_forward(project, plan.accounts.value)
             + (if other < at { charges[other].allocated } else { 0 })
         and (other >= at or accounts[owners[other]].name == project.name)
+    }
+
+    invariant every each, account in plan.accounts.value {
+      if plan.projects.all(project => project.account != each) {
+        accounts[each] == Account { ..account, name: last_name(plan.ended, each) else account.name }
+      }
     }
 
     accounts[number] = Account {

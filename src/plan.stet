@@ -52,16 +52,27 @@ pub type Plan {
       had_its_name(old self, project) or is_no_namesake(old self, project)
     }
   }
+  // A grant stays ended under its name until it's brought back.
+  claim every method {
+    every number in 0..@accounts.size {
+      every name: Text {
+        if is_ended_as(old self, number, name) {
+          is_ended_as(self, number, name) or @projects.any(project => project.account == number)
+        }
+      }
+    }
+  }
 
 // The account has had a share, no project has it now, and this was its last name, in any case.
 pub spec fn is_ended_as(plan: Plan, number: Int, name: Str) -> Bool {
   account = plan.accounts.get(number) else return false
   account.allocated + account.uncovered > 0
     and plan.projects.all(project => project.account != number)
-    and not are_distinct(
-      plan.ended.last_where(ended => ended.account == number)?.name else account.name,
-      name,
-    )
+    and not are_distinct(last_name(plan.ended, number) else account.name, name)
+}
+
+pub spec fn last_name(ended: [Ended], number: Int) -> Text? {
+  ended.last_where(project => project.account == number)?.name
 }
 
 spec fn has_ended(plan: Plan, name: Str) -> Bool {
@@ -176,6 +187,12 @@ pub fn Plan.next_period(self, charges: [Charge]) -> Plan {
     project.name == @projects[at].name
       and project.cap == @projects[at].cap
       and project.account == accounts.number_of(self, at)
+  }
+
+  claim every number in 0..@accounts.size {
+    every name: Text {
+      if is_ended_as(self, number, name) { is_ended_as(result, number, name) }
+    }
   }
 
   numbers = accounts.numbers(self)
@@ -430,6 +447,12 @@ pub fn Plan.remove_project(edit self, at: Size) {
   claim @ended == match (old @projects)[at].account {
     some(account) => old @ended + [Ended { name: (old @projects)[at].name, account }]
     none => old @ended
+  }
+
+  // If it has had a share, it can be brought back by this name.
+  spec was = (old @projects)[at]
+  claim if was.account is some(number) and @accounts[number].has_had_share() {
+    is_ended_as(self, number, was.name)
   }
 
   claim @projects == (old @projects).without(at) and @kept_orders == old @kept_orders

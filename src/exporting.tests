@@ -138,6 +138,34 @@ test "another plan isn't replaced, and any other file is" with scenarios {
   })
 }
 
+const not_an_export = "That file isn't an earlier export"
+
+test "a plan with a slip in it isn't replaced, and nor are notes" with scenarios {
+  plan = file_of(sample())
+  (before, some(after)) = plan.cut_text(`"cap"`) else panic("it has a cap")
+  other: Text = each("{before}\"cpa\"{after}", copy plan[..plan.size - 5], "hello")
+  scenarios.run(main.main, autostart: false, () => {
+    write_file("other", other)
+    program = start_on(small())
+    press(program, "2xother\r", not_an_export)
+    expect screen(program).contains("Export the charges") and read_file("other") == other
+  })
+}
+
+test "an empty file or an earlier export is replaced, even after a spreadsheet has saved it"
+    with scenarios {
+  scenarios.run(main.main, autostart: false, () => {
+    write_file("out.csv", "")
+    program = start_on(small())
+    for _ in 0..2 {
+      expect heading + export_to(program, "out.csv") == small_export
+    }
+
+    write_file("out.csv", "\u{feff}" + small_export.replace("\n", "\r\n"))
+    expect heading + export_to(program, "out.csv") == small_export
+  })
+}
+
 test "a failing disk leaves the old file or the whole new one, and Enter tries again"
     with scenarios {
   earlier: Text? = each("the last export", none)

@@ -166,6 +166,21 @@ test "an empty file or an earlier export is replaced, even after a spreadsheet h
   })
 }
 
+test "a file that appears while an export is being written isn't replaced" with scenarios {
+  scenarios.run(main.main, autostart: false, () => {
+    program = start_on(small())
+    press(program, "2xout.csv", "out.csv")
+    scenarios.set_disk_fault(:slow(1s))
+    program.type_text("\r")
+    scenarios.wait(100ms * each(1..30))
+    is_in_time = read_file("out.csv") is none
+    write_file("out.csv", "hello")
+    scenarios.wait(30s)
+    expect read_file("out.csv") == "hello"
+    expect screen(program).contains(not_an_export) == is_in_time
+  })
+}
+
 test "a failing disk leaves the old file or the whole new one, and Enter tries again"
     with scenarios {
   earlier: Text? = each("the last export", none)

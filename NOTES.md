@@ -17,6 +17,7 @@ None. The owner has settled the earlier ones.
 8. A closed period's figures, charges and traces never change, unless I reopen it or undo its closing.
 9. An export has the amounts that the screen shows, and they add up to the period's costs, to the cent.
 10. A closed period exports the same text, however long after its closing.
+11. An export never replaces anything but an empty file or an earlier export.
 
 ## Other rules
 - If nobody that's left uses a service, its whole pool is uncovered, under the service's name.
@@ -67,8 +68,10 @@ None. The owner has settled the earlier ones.
   changed the file, it's never overwritten.
 - At the end of a run that changed anything, if the figures are unsaved, or the file has been changed or
   removed since they were saved, they're printed and the program exits with 1.
-- An export replaces a file of the same name with no question asked. But by rule 7 it's refused if the
-  name leads to the plan's own file, even one that isn't there yet, or to any other valid plan.
+- An earlier export is a file whose first line is `Period,Project,Allocated,Uncovered`, up to a line feed or
+  the file's end. One byte-order mark may come before it, and one carriage return after. It's replaced with
+  no question asked, as an empty file is. Any other file is refused, and so is any name that leads to the
+  plan's own file, even one that isn't there yet. The form then stays open and says why.
 - An export's name is used as typed, spaces and all. If it's blank, or is that of a folder, a pipe or a
   device, or the export fails, the form stays open and says why. No half-written file is left.
 - An export has a line for each project in the screen's order, even one with nothing charged, and no total.

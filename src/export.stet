@@ -3,6 +3,8 @@ import csv
 import ./books { Books }
 import ./figures { Usd }
 
+const titles: List<Text> = ["Period", "Project", "Allocated", "Uncovered"]
+
 data Line { project: Text, allocated: Usd, uncovered: Usd }
 
 // A line for each project, and one for the pools with no users if they left anything uncovered.
@@ -39,10 +41,18 @@ fn lines(books: Books) -> List<Line> {
 
 pub fn to_csv(period: Str, books: Books) -> Text {
   var file = csv.Writer.for_programs(',', line_ending: :lf)
-  file.write_row(["Period", "Project", "Allocated", "Uncovered"])
+  file.write_row(titles)
   for line in lines(books) {
     file.write_row([period, line.project, line.allocated.text(), line.uncovered.text()])
   }
 
   file.take_text()
+}
+
+// An export is known by its first line. A spreadsheet may have put a byte-order mark before that,
+// or a carriage return after it.
+pub fn is_export(file: [u8]) -> Bool {
+  line = file.cut('\n').0
+  unmarked = line.strip_prefix("\u{feff}") else line
+  (unmarked.strip_suffix("\r") else unmarked) == titles.join(",").bytes
 }

@@ -3,51 +3,49 @@ import file_details { resolve_link }
 import io
 import system
 import unicode
-import ./ledger { Ledger }
+import ./export { is_export }
 
 pub data Refusal { reason: Text }
 
-// Writes the whole text under the name as it was typed, in place of any file that's there, unless
-// the treasurer's figures would be lost with it.
+// Writes the whole text under the name as it was typed.
 pub fn save(name: Str, text: Str, plan_path: Path) fails Refusal {
-  claim before io.save(target, bytes) {
-    bytes == text.bytes and check_replaceable(target, plan_path) returned _
-  }
-
-  claim if succeeds { io.save returned _ }
+  claim before io.update(target, _, _, _) { check_path(target, plan_path) returned _ }
+  claim if succeeds { io.update returned _ }
 
   if unicode.trim(name).is_empty() { fail Refusal { reason: "A name can't be blank." } }
 
   path = system.any_path(name)
   {
-    check_replaceable(path, plan_path)
-    io.save(path, text)
+    check_path(path, plan_path)
+
+    // If the file changes before it has been replaced, this looks at it again.
+    io.update(path, had => {
+      claim succeeds
+        == (had is none or (had is some(bytes) and (bytes.is_empty() or is_export(bytes))))
+      claim if succeeds { result == text.bytes }
+
+      if had is some(bytes) and not bytes.is_empty() and not is_export(bytes) {
+        fail Refusal { reason: "That file isn't an earlier export. Choose another name." }
+      }
+
+      copy text.bytes
+    })
   } catch io.Error(failure) {
     fail Refusal { reason: "Can't write {failure}." }
   }
 }
 
-fn check_replaceable(path: Path, plan_path: Path) {
+fn check_path(path: Path, plan_path: Path) {
   claim if succeeds { lead_to_one_file(path, plan_path) returned false }
 
   if lead_to_one_file(path, plan_path) {
     fail Refusal { reason: "That's the file that your figures are kept in. Choose another name." }
   }
 
-  // A device would be written directly, and not replaced.
   found = io.stat(path) else return
   if found.kind is not :file {
     fail Refusal { reason: "That's a folder, a pipe or a device." }
   }
-
-  if is_plan(io.read(path)) {
-    fail Refusal { reason: "That file holds another plan's figures. Choose another name." }
-  }
-}
-
-fn is_plan(contents: [u8]) -> Bool {
-  _ = Ledger.from_json(contents) catch _ { return false }
-  true
 }
 
 // `is_same_file` alone would miss a file that isn't there yet, as a plan's isn't until it's saved.

@@ -125,25 +125,13 @@ test "the plan's own file is never replaced, by any name, even before it's there
   })
 }
 
-test "another plan isn't replaced, and any other file is" with scenarios {
-  other = each("", "not an export", `{"services": 3}`)
-  scenarios.run(main.main, autostart: false, () => {
-    write_file("2026.json", file_of(sample()))
-    write_file("other.json", other)
-    program = start_on(small())
-    expect heading + export_to(program, "other.json") == small_export
-
-    press(program, "x2026.json\r", "That file holds another plan's figures.")
-    expect read_file("2026.json") == file_of(sample())
-  })
-}
-
 const not_an_export = "That file isn't an earlier export"
 
-test "a plan with a slip in it isn't replaced, and nor are notes" with scenarios {
+test "another plan isn't replaced, even with a slip in it, and nor are notes" with scenarios {
   plan = file_of(sample())
   (before, some(after)) = plan.cut_text(`"cap"`) else panic("it has a cap")
-  other: Text = each("{before}\"cpa\"{after}", copy plan[..plan.size - 5], "hello")
+  other: Text =
+    each("{before}\"cpa\"{after}", copy plan[..plan.size - 5], plan, `{"services": 3}`, "hello")
   scenarios.run(main.main, autostart: false, () => {
     write_file("other", other)
     program = start_on(small())
@@ -183,7 +171,7 @@ test "a file that appears while an export is being written isn't replaced" with 
 
 test "a failing disk leaves the old file or the whole new one, and Enter tries again"
     with scenarios {
-  earlier: Text? = each("the last export", none)
+  earlier: Text? = each("{heading}Q1,Alpha,1.00,0.00\n", none)
   scenarios.run(main.main, autostart: false, () => {
     if earlier is some(text) { write_file("out.csv", text) }
     program = start_on(small())

@@ -25,9 +25,9 @@ const time_to_stop = 5s
 const retry_interval = 5s
 
 // A file is only written by a save that first checks that it hasn't changed, or by an export.
-claim never uses files except [files.read, file_changes.Snapshot.replace_if_unchanged, io.save]
+claim never uses files except [files.read, file_changes.Snapshot.replace_if_unchanged, io.update]
 claim never uses file_changes.Snapshot.replace_if_unchanged except [PlanFile.save]
-claim never uses io.save except [export_file.save]
+claim never uses io.update except [export_file.save]
 
 type State { app: App, file: PlanFile }
 

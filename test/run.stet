@@ -23,8 +23,8 @@ fn wait_for(terminal: net.Conn, edit screen: tui.Pane, text: Str) {
   }
 }
 
-// Runs the program on plan.json, takes each turn, and quits.
-fn play(turns: [Turn]) {
+// Runs the program on plan.json, takes each turn, and leaves it running.
+fn start(turns: [Turn]) -> exec.Child {
   program = settings.program("PROGRAM") else panic("PROGRAM isn't set")
   options = exec.Start {
     input: :terminal,
@@ -35,7 +35,7 @@ fn play(turns: [Turn]) {
   }
 
   :started(child) = exec.start("{program} plan.json", options) else panic("it didn't start")
-  terminal = Exec.stream(child, :input) else panic("it has no terminal")
+  terminal = terminal_of(child)
   var screen = tui.Pane.new(columns, rows, 0)
   wait_for(terminal, edit screen, "Costs")
   for turn in turns {
@@ -43,6 +43,17 @@ fn play(turns: [Turn]) {
     wait_for(terminal, edit screen, turn.shows)
   }
 
+  child
+}
+
+fn terminal_of(child: exec.Child) -> net.ConnId {
+  Exec.stream(child, :input) else panic("it has no terminal")
+}
+
+// Takes each turn, and quits.
+fn play(turns: [Turn]) {
+  child = start(turns)
+  terminal = terminal_of(child)
   terminal.add("q".bytes)
 
   // Read to the end, since it can't end while the terminal's buffer is full.
@@ -98,6 +109,17 @@ fn ten_years() {
   check_export("first.csv", "Month 1", 100)
 }
 
+// Takes each turn, and closes the terminal once the plan's file has been moved. The printed figures
+// then go nowhere.
+fn close_the_window(turns: [Turn]) {
+  child = start(turns)
+  io.rename("plan.json", "moved.json")
+  Net.close(terminal_of(child))
+  if not exec.wait_for_end(child) is :killed(1) { panic("it didn't end by SIGHUP") }
+  if io.exists("plan.json") { panic("it made the plan's file again") }
+  if io.read("plan.json.unsaved") != io.read("moved.json") { panic("it kept other figures") }
+}
+
 fn main() {
   play([Turn { keys: "aPayroll\t48000\tstaff\r", shows: "Costs 48,000.00" }])
   play([Turn { keys: "", shows: "Costs 48,000.00" }])
@@ -121,4 +143,5 @@ fn main() {
   check_export("q1.csv", "Q1", 1000)
 
   ten_years()
+  close_the_window([Turn { keys: "e\t\x15200\r", shows: "Costs 200.00" }])
 }

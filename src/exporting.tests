@@ -1,12 +1,11 @@
 // These tests export from whole copies of the program on a simulated machine.
 import file_details
-import io
 import server/scenarios { HostProcess, main_host, read_file, write_file }
 import ./desks { clear, down, escape }
 import ./main
 import ./plan { Plan }
 import ./plans { file_of, sample, small }
-import ./programs { press, screen, start }
+import ./programs { names_in, press, screen, start }
 
 const heading = "Period,Project,Allocated,Uncovered\n"
 const small_export = heading + "(open),Alpha,900.00,0.00\n(open),Beta,300.00,0.00\n"
@@ -22,10 +21,6 @@ fn export_to(program: HostProcess, name: Str) -> Text {
   press(program, "{name}\r", "{name} was written.")
   expect not screen(program).contains("Export the charges")
   read_file(name)?.strip_prefix(heading) else panic("there's no export in {name}")
-}
-
-fn names_in(folder: Path) -> List<Text> {
-  main_host().run_function(() => io.list_names(folder)).map(name => "{name}")
 }
 
 test "an export is written, is replaced after a correction, and isn't a change" with scenarios {

@@ -29,6 +29,12 @@ claim never uses files except [files.read, file_changes.Snapshot.replace_if_unch
 claim never uses file_changes.Snapshot.replace_if_unchanged except [PlanFile.save]
 claim never uses io.update except [export_file.save]
 
+// Unsaved figures are never left to the terminal alone, unless no new file can be written.
+claim before Console.print(figures) {
+  (any io.save_new(_, bytes, _) returned _ { bytes == figures.bytes })
+    or any io.save_new(_, _, _) failed failure { failure.reason is not :exists }
+}
+
 type State { app: App, file: PlanFile }
 
 // Work goes on after a save has failed, with a warning, and the save is tried again.

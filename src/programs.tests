@@ -1,6 +1,7 @@
 // A whole copy of the program on a simulated machine, for the other tests to type into.
+import io
 import extra/tui
-import server/scenarios { HostProcess, becomes_true, start_command }
+import server/scenarios { HostProcess, becomes_true, main_host, start_command }
 
 pub fn start() -> HostProcess {
   program = start_command("plan.json", has_terminal: true)
@@ -18,4 +19,8 @@ pub fn screen(program: HostProcess) -> Text {
 pub fn press(program: HostProcess, keys: Str, expected: Str) {
   program.type_text(keys)
   expect becomes_true(1s, () => screen(program).contains(expected))
+}
+
+pub fn names_in(folder: Path) -> List<Text> {
+  main_host().run_function(() => io.list_names(folder)).map(name => "{name}")
 }

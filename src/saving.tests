@@ -97,7 +97,7 @@ test "figures that are overwritten after their last save are printed at the end"
 
 type Happening = entry | overwrite | removal
 
-test "what was entered ends up in the file or is printed, whoever else uses the file"
+test "what was entered ends up in the file or is kept and printed, whoever else uses the file"
     with scenarios {
   run_as_written()
   happenings = List.filled_by(each(0..=3), _ => each(Happening.all))
@@ -131,5 +131,6 @@ test "what was entered ends up in the file or is printed, whoever else uses the 
     is_at_risk = not is_alone and happenings.has(:entry)
     expect exit_code == if is_at_risk { 1 } else { 0 }
     expect program.terminal_output().replace("\r", "").contains(file_of(entered)) == is_at_risk
+    expect read_file("plan.json.unsaved") == if is_at_risk { file_of(entered) } else { none }
   })
 }

@@ -1,11 +1,12 @@
 // These tests end whole copies of the program whose figures aren't in the plan's file.
+import file_details
 import io
 import server/scenarios { HostProcess, main_host, read_file, write_file }
 import ./desks { clear }
 import ./ledger { Ledger }
 import ./main
 import ./plans { file_of, small }
-import ./programs { press, start }
+import ./programs { names_in, press, start }
 import ./stepdown { Charge }
 
 fn rename(from: Path, to: Path) { main_host().run_function(() => io.rename(from, to)) }
@@ -20,6 +21,10 @@ fn start_unsaved(cost: Str) -> HostProcess {
 
 fn charges_in(name: Str) -> List<Charge> {
   Ledger.from_json(read_file(name) else panic("there's no {name}")).open.outcome.charges
+}
+
+fn last_message(program: HostProcess) -> Text {
+  copy program.terminal_output().lines().last() else panic("it printed nothing")
 }
 
 test "unsaved figures are kept in a new file, at a hangup and at q" with scenarios {
@@ -38,9 +43,121 @@ test "unsaved figures are kept in a new file, at a hangup and at q" with scenari
     second.type_text("q")
     expect second.wait_for_exit(1s) == 1
     expect second.terminal_output().contains(`"cost": 2400.00`)
-    expect second.terminal_output().lines().last()?.contains("plan.json.unsaved2") == true
+    expect last_message(second).contains("plan.json.unsaved2")
     expect charges_in("plan.json.unsaved2")
       == [Charge { allocated: 1500, uncovered: 300 }, Charge { allocated: 600, uncovered: 0 }]
     expect read_file("plan.json.unsaved") == kept
+  })
+}
+
+// A closed output is simulated as a broken pipe, so there the printing itself ends the program.
+table Ending    | exit_code_if_saved: Int | exit_code: Int {
+  quit          | 0                       | 1
+  ctrl_c        | 130                     | 1
+  hangup        | 129                     | 129
+  closed_output | 129                     | 141
+  terminated    | 143                     | 143
+}
+
+fn end(program: HostProcess, ending: Ending) -> Int? {
+  match ending {
+    :quit => program.type_text("q")
+    :ctrl_c => program.type_text("\x03")
+    :hangup => program.signal(:hup)
+    :closed_output => {
+      program.close_output()
+      program.signal(:hup)
+    }
+    :terminated => program.signal(:term)
+  }
+
+  program.wait_for_exit(10s)
+}
+
+test "however a run ends, every period is kept in a new file if it has to be, and only then"
+    with scenarios {
+  (ending, is_moved) = (each(Ending.all), each(true, false))
+  var entered = Ledger.new(small())
+  entered.close("Q1")
+  scenarios.run(main.main, autostart: false, () => {
+    write_file("plan.json", file_of(small()))
+    program = start()
+    if is_moved { rename("plan.json", "moved.json") }
+    before = names_in(".")
+    press(program, "5cQ1\r", "Costs 0.00")
+
+    expect end(program, ending)
+      == if is_moved { ending.exit_code } else { ending.exit_code_if_saved }
+    holder: Text = if is_moved { "plan.json.unsaved" } else { "plan.json" }
+    expect read_file(holder) == entered.to_json()
+    expect Set.of(names_in(".")) == Set.of(before + [holder])
+  })
+}
+
+type Occupant = nothing | file | empty_file | folder | link_to_nothing
+
+test "the figures take the first name that's free, and nothing else is touched" with scenarios {
+  names: List<Text> = ["plan.json.unsaved", "plan.json.unsaved2", "plan.json.unsaved3"]
+  occupants: List<Occupant> = [each(Occupant.all), each(Occupant.all), :nothing]
+  scenarios.run(main.main, autostart: false, () => {
+    for at, name in names {
+      match occupants[at] {
+        :nothing => {}
+        :file => write_file(name, "theirs")
+        :empty_file => write_file(name, "")
+        :folder => write_file("{name}/notes", "theirs")
+        :link_to_nothing =>
+          main_host().run_function(() => file_details.make_symlink("gone", "./{name}"))
+      }
+    }
+
+    write_file("plan.json", file_of(small()))
+    program = start_unsaved("1,000")
+    (before, contents) = (names_in("."), names.map(name => read_file(name)))
+    expect end(program, :quit) == 1
+
+    free = occupants.find(:nothing) else panic("the last is free")
+    expect charges_in(names[free])[0].allocated == 750
+    expect last_message(program).replace("./", "").contains("kept in {names[free]}: ")
+    expect Set.of(names_in(".")) == Set.of(before + [names[free]])
+    for at, name in names { expect at == free or read_file(name) == contents[at] }
+  })
+}
+
+test "two copies that end at once each keep their own figures" with scenarios {
+  scenarios.run(main.main, autostart: false, () => {
+    write_file("plan.json", file_of(small()))
+    copies = [start(), start_unsaved("1,000")]
+    press(copies[0], "e\t{clear}400\r", "Not saved")
+    for program in copies { program.signal(:hup) }
+    for program in copies { expect program.wait_for_exit(1s) == 129 }
+    kept = ["plan.json.unsaved", "plan.json.unsaved2"].map(name => charges_in(name)[0].allocated)
+    expect kept.sorted() == [300, 750]
+  })
+}
+
+test "if no new file can be written, the last message says so" with scenarios {
+  scenarios.run(main.main, autostart: false, () => {
+    write_file("plan.json", file_of(small()))
+    program = start_unsaved("1,000")
+    before = names_in(".")
+    scenarios.set_disk_fault(each(:full, :error))
+    expect end(program, :quit) == 1 and program.terminal_output().contains(`"cost": 1000.00`)
+    scenarios.set_disk_fault(:ok)
+    expect last_message(program).contains("couldn't be written") and names_in(".") == before
+  })
+}
+
+test "a slow disk, and a hangup while it's waited for, don't cut the new file short"
+    with scenarios {
+  ending: Ending = each(:quit, :hangup)
+  scenarios.run(main.main, autostart: false, () => {
+    write_file("plan.json", file_of(small()))
+    program = start_unsaved("1,000")
+    scenarios.set_disk_fault(:slow(20s))
+    expect end(program, ending) is none
+    program.signal(:hup)
+    expect program.wait_for_exit(10m) == ending.exit_code
+    expect charges_in("plan.json.unsaved")[0].allocated == 750
   })
 }

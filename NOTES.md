@@ -18,6 +18,7 @@ None. The owner has settled the earlier ones.
 9. An export has the amounts that the screen shows, and they add up to the period's costs, to the cent.
 10. A closed period exports the same text, however long after its closing.
 11. An export never replaces anything but an empty file or an earlier export.
+12. Keeping unsaved figures never replaces any file.
 
 ## Other rules
 - If nobody that's left uses a service, its whole pool is uncovered, under the service's name.
@@ -67,7 +68,11 @@ None. The owner has settled the earlier ones.
 - If a save fails, the screen says so and the save is tried every 5 seconds. If something else has
   changed the file, it's never overwritten.
 - At the end of a run that changed anything, if the figures are unsaved, or the file has been changed or
-  removed since they were saved, they're printed and the program exits with 1.
+  removed since they were saved, they're printed and the program exits with 1, or by the signal that stopped it.
+- Before they're printed, they're kept with all their periods in a new file, even if the terminal has gone.
+  It has the plan's name as it was given, with the first free one of `.unsaved`, `.unsaved2`, `.unsaved3`
+  and so on. A folder or a link takes a name too. The last message names the file, or says that it couldn't
+  be written. A hangup during that last save is ignored.
 - An earlier export is a file whose first line is `Period,Project,Allocated,Uncovered`, up to a line feed or
   the file's end. One byte-order mark may come before it, and one carriage return after. It's replaced with
   no question asked, as an empty file is. Any other file is refused, and so is any name that leads to the

@@ -6,8 +6,10 @@ import cli
 import file_changes
 import io
 import screen_io { ScreenIo }
+import sockets
 import system
 import terminal
+import unix { SignalKind }
 import extra/term_ui as ui
 import ./app { App }
 import ./export_file
@@ -24,8 +26,15 @@ Options is cli.Cli { file as "FILE" }
 const time_to_stop = 5s
 const retry_interval = 5s
 
-// A file is only written by a save that first checks that it hasn't changed, or by an export.
-claim never uses files except [files.read, file_changes.Snapshot.replace_if_unchanged, io.update]
+// A file is only written by a save that first checks that it hasn't changed, by an export, or under
+// a name that's free.
+claim never uses files except [
+  files.read,
+  file_changes.Snapshot.replace_if_unchanged,
+  io.update,
+  io.save_new,
+]
+
 claim never uses file_changes.Snapshot.replace_if_unchanged except [PlanFile.save]
 claim never uses io.update except [export_file.save]
 
@@ -56,10 +65,28 @@ fn export_if_asked(plan_path: Path, edit app: App) {
   app.confirm_export(name)
 }
 
+// Figures that may not be in the plan's file, and what to say once they've been printed.
+data Unsaved { figures: Text, message: Text }
+
 // If the file has changed since this run's last save, its work may be nowhere else.
-fn save_at_end(path: Path, edit state: State) {
-  state.file.save(path, state.app.ledger.value)
-  if state.app.revision > 0 { state.file.check_unchanged(path) }
+fn save_at_end(path: Path, edit state: State) -> Unsaved? {
+  {
+    state.file.save(path, state.app.ledger.value)
+    if state.app.revision > 0 { state.file.check_unchanged(path) }
+  } catch e {
+    return keep(path, state.app.ledger.to_json(), describe(e))
+  }
+
+  none
+}
+
+fn keep(path: Path, take figures: Text, problem: Str) -> Unsaved {
+  printed = "the figures may not be in the file, so they're printed above"
+  kept = plan_file.keep_beside(path, figures) catch e {
+    return Unsaved { figures, message: "{printed}: {problem}. A copy couldn't be written: {e}" }
+  }
+
+  Unsaved { figures, message: "{printed} and kept in {kept.display()}: {problem}" }
 }
 
 fn describe(failure: io.Error) -> Text {
@@ -67,8 +94,8 @@ fn describe(failure: io.Error) -> Text {
 }
 
 // Takes over the terminal, runs the view until it ends, and then puts the terminal back. Returns
-// the exit code.
-fn run_on_screen(path: Path, edit state: State) -> u8 {
+// the exit code, and the signal that stopped it if one did.
+fn run_on_screen(path: Path, edit state: State) -> (u8, SignalKind?) {
   (ending, received) = terminal.full_screen(time_to_stop, screen => with ScreenIo = screen.io() {
     ui.run(edit state, (edit draft, edit provider) => with ui.View = edit provider {
       view.show(edit draft.app)
@@ -77,11 +104,9 @@ fn run_on_screen(path: Path, edit state: State) -> u8 {
     })
   })
 
-  // If a signal stopped the program, it exits by that signal once main has returned.
-  if received is some(signal) { Signals.exit_with_signal(signal) }
   match ending {
-    :quit => 0
-    :interrupted => 130  // as a shell reports Ctrl-C
+    :quit => (0, received)
+    :interrupted => (130, received)  // as a shell reports Ctrl-C
   }
 }
 
@@ -98,12 +123,18 @@ fn main() -> u8 {
   }
 
   var state = State { app: App.new(file.saved.value), file }
-  exit_code = run_on_screen(path, edit state) catch e { report("can't use the terminal: {e}") }
-
-  save_at_end(path, edit state) catch e {
-    Console.print(state.app.ledger.to_json())
-    return report("the figures may not be in the file, so they're printed above: {describe(e)}")
+  (exit_code, received) = run_on_screen(path, edit state) catch e {
+    (report("can't use the terminal: {e}"), none)
   }
 
-  exit_code
+  // The window may be closed while the figures are being written.
+  left = sockets.ignore_signals([:hup], () => save_at_end(path, edit state))
+
+  // If a signal stopped the program, it exits by that signal once main has returned. This starts
+  // `time_to_stop` again, so it comes after the figures are safe.
+  if received is some(signal) { Signals.exit_with_signal(signal) }
+
+  unsaved = left else return exit_code
+  Console.print(unsaved.figures)
+  report(unsaved.message)
 }

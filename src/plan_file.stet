@@ -68,3 +68,20 @@ pub fn PlanFile.save(edit self, path: Path, ledger: Ledger) {
 pub fn PlanFile.check_unchanged(self, path: Path) {
   if file_changes.snapshot(path).bytes != @seen.bytes { fail io.error(path, :changed) }
 }
+
+// Writes figures that couldn't be saved to a new file beside the plan's, and returns its path.
+pub fn keep_beside(plan_path: Path, figures: Str) -> Path {
+  // **It replaces nothing.**
+  claim never uses files except [io.save_new]
+
+  var path: Path = "{plan_path}.unsaved", number = 1
+  loop {
+    io.save_new(path, figures) catch io.Error { reason: :exists, .. } {
+      number += 1
+      path = "{plan_path}.unsaved{number}"
+      continue
+    }
+
+    return path
+  }
+}

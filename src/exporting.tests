@@ -203,3 +203,21 @@ test "two copies that export under one name leave one whole export" with scenari
     expect read_file("out.csv") == small_export or read_file("out.csv") == heading
   })
 }
+
+const out_of_date = "Something else has changed or removed the plan's file"
+
+test "a second copy doesn't export figures that the first has changed" with scenarios {
+  scenarios.run(main.main, autostart: false, () => {
+    first = start_on(small())
+    second = start()
+    press(first, "5cQ1\r", "Costs 0.00")
+    press(second, "2xout.csv\r", out_of_date)
+    expect screen(second).contains("Export the charges") and read_file("out.csv") is none
+
+    after_closing = "(open),Alpha,0.00,0.00\n(open),Beta,0.00,0.00\n"
+    expect export_to(first, "out.csv") == after_closing
+    second.type_text("\x03")
+    expect second.wait_for_exit(1s) == 130
+    expect export_to(start(), "again.csv") == after_closing
+  })
+}

@@ -2,6 +2,7 @@
 import file_details
 import server/scenarios { HostProcess, main_host, read_file, write_file }
 import ./desks { clear, down, escape }
+import ./ledger { Ledger }
 import ./main
 import ./plan { Plan }
 import ./plans { file_of, sample, small }
@@ -219,5 +220,65 @@ test "a second copy doesn't export figures that the first has changed" with scen
     second.type_text("\x03")
     expect second.wait_for_exit(1s) == 130
     expect export_to(start(), "again.csv") == after_closing
+  })
+}
+
+type Happening = entry | overwrite | removal | putting_back
+
+test "an export is made just when the plan's file is as this run last knew it" with scenarios {
+  run_as_written()
+  var ledger = Ledger.new(small())
+  ledger.close("Q1")
+  original: Text? = each(ledger.to_json(), none)
+  is_looking_back = original is not none and each(false, true)
+  happenings = List.filled_by(each(0..=2), _ => each(Happening.all))
+  scenarios.run(main.main, autostart: false, () => {
+    set_plan_file(original)
+    program = start()
+    var known = original
+    for at, happening in happenings {
+      match happening {
+        :entry => {
+          is_saved = read_file("plan.json") == known
+          press(program, "aMine{at}\t1\r", "Mine{at}  ")
+          if is_saved { known = read_file("plan.json") }
+        }
+        :overwrite => set_plan_file(file_of(sample()))
+        :removal => set_plan_file(none)
+        :putting_back => set_plan_file(known)
+      }
+    }
+
+    if is_looking_back { press(program, "5\r", "Looking back") }
+    is_current = read_file("plan.json") == known
+    press(program, "2xout.csv\r", if is_current { "out.csv was written." } else { out_of_date })
+    expect (read_file("out.csv") is not none) == is_current
+  })
+}
+
+fn set_plan_file(contents: Str?) {
+  if contents is some(text) {
+    write_file("plan.json", text)
+  } else if read_file("plan.json") is not none {
+    scenarios.remove_file("plan.json")
+  }
+}
+
+test "this run's own save doesn't stop an export, wherever it failed" with scenarios {
+  scenarios.run(main.main, autostart: false, () => {
+    program = start_on(small())
+    scenarios.set_disk_fault(:error_after(each(0..12)), optional: true)
+    press(program, "e\t{clear}400\r", "Costs 400.00")
+    scenarios.set_disk_fault(:ok)
+    expect export_to(program, "out.csv") == "(open),Alpha,300.00,0.00\n(open),Beta,100.00,0.00\n"
+  })
+}
+
+test "an export is refused if the plan's file can't be read" with scenarios {
+  scenarios.run(main.main, autostart: false, () => {
+    program = start()
+    write_file("plan.json/notes", "a folder is in the way")
+    press(program, "2xout.csv\r", `Can't check "plan.json"`)
+    expect read_file("out.csv") is none
   })
 }

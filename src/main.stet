@@ -38,6 +38,9 @@ claim never uses files except [
 claim never uses file_changes.Snapshot.replace_if_unchanged except [PlanFile.save]
 claim never uses io.update except [export_file.save]
 
+// Nothing is exported without first checking that nothing else has changed the plan's file.
+claim before export_file.save(_, _, _) inside export_if_asked { PlanFile.check_unchanged returned _ }
+
 // Unsaved figures are never left to the terminal alone, unless no new file can be written.
 claim before Console.print(figures) {
   (any io.save_new(_, bytes, _) returned _ { bytes == figures.bytes })

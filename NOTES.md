@@ -77,6 +77,9 @@ None. The owner has settled the earlier ones.
   the file's end. One byte-order mark may come before it, and one carriage return after. It's replaced with
   no question asked, as an empty file is. Any other file is refused, and so is any name that leads to the
   plan's own file, even one that isn't there yet. The form then stays open and says why.
+- An export is refused, in a look back too, if something else has changed or removed the plan's file since
+  this run last read or saved it, or if that file can't be read. The form stays open and says why. It goes
+  by the file's contents. A new plan with no file yet still exports, and so does one whose own save failed.
 - An export's name is used as typed, spaces and all. If it's blank, or is that of a folder, a pipe or a
   device, or the export fails, the form stays open and says why. No half-written file is left.
 - An export has a line for each project in the screen's order, even one with nothing charged, and no total.

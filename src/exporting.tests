@@ -198,7 +198,7 @@ test "an export that the screen has confirmed survives a power cut" with scenari
 
 test "two copies that export under one name leave one whole export" with scenarios {
   scenarios.run(main.main, autostart: false, () => {
-    copies = [start_on(small()), start_on(Plan.new())]
+    copies = [start_on(small()), start("empty.json")]
     for program in copies { program.type_text("2xout.csv\r") }
     for program in copies { press(program, "", "out.csv was written.") }
     expect read_file("out.csv") == small_export or read_file("out.csv") == heading

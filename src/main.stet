@@ -39,7 +39,9 @@ claim never uses file_changes.Snapshot.replace_if_unchanged except [PlanFile.sav
 claim never uses io.update except [export_file.save]
 
 // Nothing is exported without first checking that nothing else has changed the plan's file.
-claim before export_file.save(_, _, _) inside export_if_asked { PlanFile.check_unchanged returned _ }
+claim before export_file.save(_, _, _) inside export_if_asked {
+  PlanFile.check_unchanged returned _
+}
 
 // Unsaved figures are never left to the terminal alone, unless no new file can be written.
 claim before Console.print(figures) {
@@ -59,13 +61,19 @@ fn autosave(path: Path, edit state: State) {
   state.file.save(path, state.app.ledger.value) catch e { state.app.save_problem = describe(e) }
 }
 
-fn export_if_asked(plan_path: Path, edit app: App) {
+fn export_if_asked(plan_path: Path, file: PlanFile, edit app: App) {
   // An export isn't a change.
   claim identical(app.ledger, old app.ledger) and identical(app.earlier, old app.earlier)
 
   name = app.export_name.take() else return
+  file.check_unchanged(plan_path) catch e { return app.refuse_export(why_not_current(e)) }
   export_file.save(name, app.to_csv(), plan_path) catch e { return app.refuse_export(e.reason) }
   app.confirm_export(name)
+}
+
+fn why_not_current(failure: io.Error) -> Text {
+  if failure.reason is not :changed { return "Can't check {failure}." }
+  "Something else has changed or removed the plan's file, so these figures may be out of date."
 }
 
 // Figures that may not be in the plan's file, and what to say once they've been printed.
@@ -103,7 +111,7 @@ fn run_on_screen(path: Path, edit state: State) -> (u8, SignalKind?) {
     ui.run(edit state, (edit draft, edit provider) => with ui.View = edit provider {
       view.show(edit draft.app)
       autosave(path, edit draft)
-      export_if_asked(path, edit draft.app)
+      export_if_asked(path, draft.file, edit draft.app)
     })
   })
 

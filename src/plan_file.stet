@@ -66,7 +66,13 @@ pub fn PlanFile.save(edit self, path: Path, ledger: Ledger) {
 
 // Fails if something else has changed or removed the file since it was last read or written.
 pub fn PlanFile.check_unchanged(self, path: Path) {
-  if file_changes.snapshot(path).bytes != @seen.bytes { fail io.error(path, :changed) }
+  claim if succeeds {
+    any file_changes.snapshot(_, _) returned found { knows(self, found) }
+  }
+
+  found = file_changes.snapshot(path).bytes
+  is_own_attempt = @unconfirmed is some(attempt) and found == attempt.bytes
+  if found != @seen.bytes and not is_own_attempt { fail io.error(path, :changed) }
 }
 
 // Writes figures that couldn't be saved to a new file beside the plan's, and returns its path.

@@ -3,8 +3,8 @@ import io
 import extra/tui
 import server/scenarios { HostProcess, becomes_true, main_host, start_command }
 
-pub fn start() -> HostProcess {
-  program = start_command("plan.json", has_terminal: true)
+pub fn start(file: Str = "plan.json") -> HostProcess {
+  program = start_command(file, has_terminal: true)
   press(program, "", "Costs")
   program
 }

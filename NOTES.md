@@ -63,6 +63,9 @@ None. The owner has settled the earlier ones.
 - The present order above a comparison, and the list of pools with no users, are cut short after three
   lines. The Services screen has them all.
 - A key that comes within 50 ms of Esc is read as Alt and that key, which only a form's fields act on.
+- A `[` that's the next key after an Esc, within a second, does nothing. Every move of a pool says which one
+  moved and that `u` undoes it. A notice lasts until the next key, unless that's a capital letter just after
+  a `[`, which may be the rest of an arrow key.
 - Undo goes back as far as the start of the run.
 - A file that isn't a valid plan is left alone, and the program exits with 1.
 - If a save fails, the screen says so and the save is tried every 5 seconds. If something else has

@@ -33,6 +33,9 @@ pub data Version { ledger: Frozen<Ledger>, cursor: Cursor }
 // Which closed period is on the screen, and where the treasurer was before she looked back at it.
 pub data Look { period: Size, cursor: Cursor }
 
+// The keys that an arrow key begins with, which a slow connection may deliver one at a time.
+pub type ArrowStart = escape(at: Duration) | bracket
+
 // Whatever is large is Frozen, since the whole App is copied for each key.
 pub type App {
   pub readonly ledger: Frozen<Ledger>,
@@ -52,6 +55,8 @@ pub type App {
   pub tracing: Tracing? = none,
   // What the last key did, if that isn't plain to see.
   pub notice: Text = "",
+  // The last key, if it may have been part of an arrow key.
+  pub arrow_start: ArrowStart? = none,
 }
   claim match @look {
     some(look) =>
@@ -191,6 +196,8 @@ pub fn App.move_service(edit self, by: Int) {
   plan.swap_services(@cursor.service, to)
   @enter(plan)
   @cursor.service = to
+  direction = if by < 0 { "earlier" } else { "later" }
+  @notice = "{plan.services[to].name} moved {direction}, to step {to + 1}. Press u to undo."
 }
 
 pub fn App.remove_service(edit self) {

@@ -16,12 +16,7 @@ import ./screens/steps
 // This runs again after every key, so change the state only inside a handler, such as
 // `if ui.is_pressed(…)`.
 pub fn show(edit app: App) {
-  // A notice lasts until the next key.
-  ui.intercept_keys(_ => {
-    app.notice.clear()
-    false
-  })
-
+  keys.intercept(edit app)
   tabs(edit app)
   if app.look is not none {
     ui.label("Looking back at {app.period_name()}", style: cells.banner)

@@ -140,7 +140,7 @@ test "a pool that nobody used stays in its period and in the list to date" {
 
 test "a look back shows the period as it was closed, and 5 ends it" {
   var desk = second_half()
-  open = desk.press("{home}k]]")
+  open = desk.press("{home}k]]1")
   screen = desk.press("5\r")
   expect screen.contains("1 Payroll staff 24,000.00") and screen.contains("StarFit 15,673.06")
   expect screen.contains("end the look") and not screen.contains("undo")

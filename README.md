@@ -40,8 +40,9 @@ stop, Left closes it, and Esc goes back.
 
 To give the bookkeeper a period's charges, press `x` on the Projects screen and enter a file name, such as
 `charges.csv`. That exports the period that's shown, so look back first for a closed one. A relative name
-is taken from the folder where you started the program. A file of that name is replaced with no question
-asked, unless it holds a valid plan. Pools that nobody used share a last line, `(no users)`.
+is taken from the folder where you started the program. An empty file or an earlier export is replaced with
+no question asked, and any other file is refused. So is any export once something else has changed or
+removed the plan's file: quit and start again. Pools that nobody used share a last line, `(no users)`.
 
     Period,Project,Allocated,Uncovered
     (open),StarFit,31346.12,0.00
@@ -49,8 +50,40 @@ asked, unless it holds a valid plan. Pools that nobody used share a last line, `
     (open),TideModel,18000.00,3312.49
     (open),PlotKit,15553.11,0.00
 
-A closed period is kept in the plan's file, under `closed_periods`. If you edit the file by hand, leave each
-project's `account` alone, since that's what ties it to its history.
+A deleted project that had a share in a closed period is listed as ended. Adding a project under its name,
+in any case, brings it back with its history. No other project can be renamed to that name, so a new grant
+needs a new name.
+
+If a run ends with figures that may not be in the plan's file, they're printed, and also kept beside it in a
+new file, even if the terminal's window was closed. For `plan.json` that's `plan.json.unsaved`, or else the
+first free one of `plan.json.unsaved2`, `plan.json.unsaved3` and so on. It opens like any other plan.
+
+## Limits
+
+- **A grant is known by its last name.** Under another spelling, or under a name that it had before it was
+  renamed, it's a new grant with its whole cap. If an older plan has a project and an ended one of the same
+  name, they stay apart, each with its own history. If both end, it's the last listed that comes back,
+  whichever was deleted last.
+- **Other names aren't checked.** One such as `=1+1` is exported as it is, and a spreadsheet may run it. A
+  project `(no users)` or a period `(open)` can't be told from the program's own. Names that differ only by
+  an invisible character count as different.
+- **Edits to the file by hand aren't all noticed.** Taking out the latest of the `closed_periods`, or a
+  project's `account`, gives grants their room back. Renaming a project throughout the file changes what
+  its closed periods export.
+- **A trace's rows are rounded at each stop.** In a plan of 100 services that's built for it, a row is 10.80
+  off from a calculator (see NOTES.md). The trace still adds up, and the charges are right.
+- **An earlier export is known only by its first line,** `Period,Project,Allocated,Uncovered`, with or without
+  a byte-order mark before it and a carriage return after it. So it's replaced even if it's of another period
+  or plan, or has your notes further down. One that a spreadsheet saved with other separators, quoted titles
+  or no line feeds is refused.
+- **An export is checked against the plan's file only as it's made.** It doesn't know what has been posted, or
+  what another copy has entered and couldn't save. An earlier export of `(open)` stays as it was after a closing.
+- **Unsaved figures are only kept as a run ends.** A power cut or `kill -9` loses them, and so does a closed
+  window if the plan's folder is gone or can't be written to. A form that wasn't entered isn't kept. The next
+  run doesn't mention an `.unsaved` file, and never merges or removes one.
+- **A `[` that's the next key after Esc, within a second, does nothing,** even if you meant it. Press it again.
+  An arrow key that's split by longer than that still moves the pool, and the screen then says so. The rest of
+  a split key is read as typed, so Page Up, for one, may go to screen 5.
 
 ## What's proved
 
@@ -73,8 +106,10 @@ For every history of periods:
 
 - What a project has been allocated in all periods together is within its cap. That's so now, and was so
   at each closing, under the cap that it had then.
-- A project keeps its history when it's renamed, and no two share one. One that's added has none, so a
-  grant that's deleted and added again can be charged its whole cap a second time.
+- A project keeps its history when it's renamed, and no two share one.
+- A deleted project that has had a share stays ended under its last name, through every edit and closing,
+  until it's brought back. One that's added under that name has the history of the last such project, and
+  under any other name has none. No edit gives that name to any other project that doesn't have it already.
 - Each period begins with just what the earlier ones allocated to each project and left uncovered.
 - The projects' amounts to date, with the pools that nobody used, add up to the costs of all periods.
 - Closing keeps the period's figures and outcome as they stood. The next period has the same services,
@@ -98,6 +133,7 @@ For every export:
 - While a period stays closed it gives the same text, whatever has been entered or closed since. That it
   does so after a restart is only tested.
 - It changes no period, and adds nothing to undo.
+- It's never written without first checking that nothing else has changed the plan's file.
 
 For every edit and save:
 
@@ -108,37 +144,46 @@ For every edit and save:
   caps alone, except that a deleted service's uses go with it. Setting a use changes just that one. A
   service or project that's added starts with no uses.
 - If its figures can be read and are in range, an edit is refused only for a name that's blank or taken,
-  or a cap below what closed periods allocated. Then the plan doesn't change.
+  for renaming a project to an ended one's name, or for a cap below what closed periods allocated. Then the
+  plan doesn't change.
 - Each change in this run can be undone, which puts every period back as it was just before.
-- Only a save or an export writes a file. A save never writes without first checking that nothing else
-  has changed the plan's file.
+- Only a save, an export or keeping unsaved figures writes a file. A save never writes without first
+  checking that nothing else has changed the plan's file.
+- Unsaved figures aren't printed until they're in a new file, or writing one has failed. That's written
+  only by a call that refuses a name that's taken.
 
 ## What's checked at run time
 
-- That the file hasn't changed, just before each save. Another kind of program that wrote it in the
+- That the file hasn't changed, just before each save and export. Another kind of program that wrote it in the
   instant after that check wouldn't be noticed. It's checked again at the end of a run that changed it.
-- That an export's name doesn't lead to the plan's file or to another valid plan, just before each export.
-  A damaged plan is replaced like any other file.
+- That an export's name doesn't lead to the plan's file, and that any file there is empty or an earlier
+  export. Here too, what another kind of program wrote in the last instant wouldn't be noticed.
+- That the name for unsaved figures is free. The disk checks that as it names the file, except on some
+  shared folders, where it's looked at just before.
 - Overflow, which would take thousands of services at the largest cost, counting all periods, and that a
   selected row exists. The proofs are about the calls that pass these checks.
 
 ## What's only tested
 
 - That each figure in a trace is within two cents for each service of what a calculator gives, on random
-  plans of up to 24 services. A contrived plan's trace can be dollars off (see NOTES.md), though it still
-  adds up and the charges are right.
+  plans of up to 24 services.
 - That the list of where a charge began agrees with the ends of its routes, service by service.
 - Who gets an odd cent, against a slow model.
-- Which projects are listed to date, under which names and with which amounts, and that a look back shows
-  the screens and traces as they were at closing. Random histories are compared with a slow model.
+- Which projects are listed to date, under which names and with which amounts, that those listed as ended
+  are the ones that come back, also after a restart, and that a look back shows the screens and traces as
+  they were at closing. Random histories are compared with a slow model.
 - That a file is refused if a closed period's recorded outcome doesn't follow from its figures.
 - Reading what's typed, and that each key and form makes the right edit to the highlighted row.
+- That a `[` just after Esc moves no pool, and that each move is named, on random keys at any pace.
 - The screens. Every table is read at 80 by 24 by row and by column, on random plans of up to 10 services
   and 20 projects that cost under a billion.
 - That each change is saved at once, and that the file reads back as the same periods.
 - Saving, including a power cut, a failing disk and two copies of the program on one file.
+- When unsaved figures are kept, under which name and with what in the file, for each way that a run ends.
+  The built program is also tested with its terminal closed.
 - That an export is of the period that's shown, and has the screen's amounts, on random plans and
-  histories. Its quoting, which names are refused, a failing disk and two copies exporting to one file.
+  histories. Its quoting, which names are refused, which files count as earlier exports, a failing disk
+  and two copies exporting to one file.
 - The built program, on 100 services and 1,000 projects with costs and uses at their limits, and on 120
   closed periods of 10 services and 100 projects. Its speed and memory were only measured by hand: with
   those periods, a change takes 40 to 60 ms to save, and keeps about 120 KB for undo.
@@ -155,6 +200,6 @@ For every edit and save:
 | export, export_file | A period's charges as CSV, and writing them to a file |
 | app, form | The state of the interface, and its forms |
 | view, screens/ | The screens and their keys |
-| main, plan_file | Starting, loading and saving |
+| main, plan_file | Starting, loading, saving and keeping unsaved figures |
 
 NOTES.md has the rules that must always hold, and the smaller ones.

@@ -1,5 +1,7 @@
 # Reviews
 
+The owner has since settled every question below. README.md gives the limits that remain.
+
 ## 2027-01-07, at 5d1d237
 
 **No bug was found.**

@@ -64,7 +64,7 @@ pub type Plan {
   }
 
 // The account has had a share, no project has it now, and this was its last name, in any case.
-pub spec fn is_ended_as(plan: Plan, number: Int, name: Str) -> Bool {
+spec fn is_ended_as(plan: Plan, number: Int, name: Str) -> Bool {
   account = plan.accounts.get(number) else return false
   account.allocated + account.uncovered > 0
     and plan.projects.all(project => project.account != number)

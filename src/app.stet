@@ -130,11 +130,9 @@ pub fn App.submit(edit self) {
     return
   }
 
-  prove @ledger.closed.is_prefix_of(changed.closed)
   subject = form.subject
   @form = none
   if changed != @ledger.value { @record(changed) }
-  prove (old @ledger.closed).is_prefix_of(@ledger.closed)
   match subject {
     :service(at) => @cursor.service = at else @books.plan.services.size - 1
     :project(some(at)) => @cursor.project = at

@@ -37,6 +37,7 @@ claim never uses files except [
 
 claim never uses file_changes.Snapshot.replace_if_unchanged except [PlanFile.save]
 claim never uses io.update except [export_file.save]
+claim never uses io.save_new except [plan_file.keep_beside]
 
 // Nothing is exported without first checking that nothing else has changed the plan's file.
 claim before export_file.save(_, _, _) inside export_if_asked {

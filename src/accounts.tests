@@ -1,5 +1,5 @@
 import ./plan { CapTooLow }
-import ./plans { small }
+import ./test_helpers/plans { small }
 import ./stepdown { step_down }
 
 // The period after this one, in which the office costs this much.

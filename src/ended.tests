@@ -1,7 +1,7 @@
 // What becomes of a project that's deleted, when its name is used again.
-import ./desks { Desk, clear, down, escape, home }
+import ./test_helpers/desks { Desk, clear, down, escape, home }
 import ./ledger { Ledger }
-import ./plans { small }
+import ./test_helpers/plans { small }
 
 fn restarted(desk: Desk) -> Desk { Desk.of(Ledger.from_json(desk.app.ledger.to_json())) }
 

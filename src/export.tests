@@ -1,5 +1,5 @@
 import ./plan { Plan }
-import ./plans { sample, small }
+import ./test_helpers/plans { sample, small }
 
 const heading = "Period,Project,Allocated,Uncovered\n"
 

@@ -2,8 +2,8 @@
 // that was asked for, to the row that was selected.
 import random
 import ./app { App }
-import ./desks { Desk, clear, click, down, escape, left, right, up }
-import ./plans { Sketch, drawn_plan, office }
+import ./test_helpers/desks { Desk, clear, click, down, escape, left, right, up }
+import ./test_helpers/plans { Sketch, drawn_plan, office }
 import ./stepdown { step_down }
 
 fn any_plan(edit rng: random.Rng) -> Plan {

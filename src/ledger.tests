@@ -1,5 +1,5 @@
 import ./plan { Service }
-import ./plans { Sketch, small }
+import ./test_helpers/plans { Sketch, small }
 import ./figures
 
 fn Ledger.set_cost(edit self, cost: figures.Amount) {

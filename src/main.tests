@@ -2,7 +2,7 @@
 import sockets { FakeSignals }
 import system { FakeDisk, FakeEnv, FakeLog, FakeStdin, FakeStdout }
 import unix { FakeTerminal }
-import ./plans { file_of, office }
+import ./test_helpers/plans { file_of, office }
 
 with Env = FakeEnv { vars: Map(), arguments: ["plan.json"] },
   Fs, Disk = FakeDisk.new(),

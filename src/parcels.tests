@@ -1,5 +1,5 @@
 import ./plan { Plan }
-import ./plans { Sketch, office }
+import ./test_helpers/plans { Sketch, office }
 
 fn flows_of(plan: Plan) -> Flows { Flows.new(Frozen.of(Books.new(plan))) }
 

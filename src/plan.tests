@@ -1,4 +1,4 @@
-import ./plans { Sketch, file_of, office, read, sample }
+import ./test_helpers/plans { Sketch, file_of, office, read, sample }
 
 test "the sample is a valid plan" {
   expect sample().order() == ["Payroll", "Legal", "Bookkeeping"]

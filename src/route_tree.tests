@@ -2,7 +2,7 @@ import random
 import ./blend { Span }
 import ./figures { Usage, Usd }
 import ./plan { Plan }
-import ./plans { Sketch, drawn_plan }
+import ./test_helpers/plans { Sketch, drawn_plan }
 
 fn total(charges: [Charge]) -> Charge {
   Charge {

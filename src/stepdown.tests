@@ -1,4 +1,4 @@
-import ./plans { Sketch, office }
+import ./test_helpers/plans { Sketch, office }
 
 test "the office's pools step down as they do by hand" {
   outcome = step_down(office())

@@ -1,8 +1,8 @@
 import random
-import ./desks { Desk, clear, click, down, escape, left, right, up }
+import ./test_helpers/desks { Desk, clear, click, down, escape, left, right, up }
 import ./ledger { Ledger }
 import ./plan { Plan }
-import ./plans { office }
+import ./test_helpers/plans { office }
 
 test "a service is added and changed" {
   var desk = Desk.new(Plan.new())

@@ -1,6 +1,6 @@
-// The ticket's cases, as they're typed and shown.
-import ../desks { Desk, clear, down, escape, home }
-import ../plans { sample, small }
+// Closing, reopening and looking back at periods, as they're typed and shown.
+import ../test_helpers/desks { Desk, clear, down, escape, home }
+import ../test_helpers/plans { sample, small }
 
 const half_year = "1{home}e\t{clear}24,000\r{down}e\t{clear}18,250\r{down}e\t{clear}14,875\r"
 

@@ -1,13 +1,13 @@
 // These tests read every table of drawn plans off a screen of 80 by 24, by row and by column.
 import random
-import ./books { Books }
-import ./desks { Desk, clear, down, home, right }
-import ./figures { Usd }
-import ./ledger { Ledger }
-import ./plan { Plan }
-import ./plans { drawn_plan }
-import ./route_tree { RouteTree }
-import ./stepdown { Charge, Outcome, step_down }
+import ../books { Books }
+import ../test_helpers/desks { Desk, clear, down, home, right }
+import ../figures { Usd }
+import ../ledger { Ledger }
+import ../plan { Plan }
+import ../test_helpers/plans { drawn_plan }
+import ../route_tree { RouteTree }
+import ../stepdown { Charge, Outcome, step_down }
 
 // README.md says that the screen is large enough for any plan whose costs add up to this.
 const limit: figures.Amount = 999_999_999.99

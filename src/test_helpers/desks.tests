@@ -1,10 +1,10 @@
 // The program's screens, for the other tests to type into. A Session runs a view with no terminal.
 import extra/term_ui as ui
 import extra/tui
-import ./app { App }
-import ./ledger { Ledger }
-import ./plan { Plan }
-import ./view
+import ../app { App }
+import ../ledger { Ledger }
+import ../plan { Plan }
+import ../view
 
 pub const up = "\x1b[A"
 pub const down = "\x1b[B"

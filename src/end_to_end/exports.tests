@@ -1,12 +1,12 @@
 // These tests export from whole copies of the program on a simulated machine.
 import file_details
 import server/scenarios { HostProcess, main_host, read_file, write_file }
-import ./desks { clear, down, escape }
-import ./ledger { Ledger }
-import ./main
-import ./plan { Plan }
-import ./plans { file_of, sample, small }
-import ./programs { names_in, press, screen, start }
+import ../test_helpers/desks { clear, down, escape }
+import ../ledger { Ledger }
+import ../main
+import ../plan { Plan }
+import ../test_helpers/plans { file_of, sample, small }
+import ../test_helpers/programs { names_in, press, screen, start }
 
 const heading = "Period,Project,Allocated,Uncovered\n"
 const small_export = heading + "(open),Alpha,900.00,0.00\n(open),Beta,300.00,0.00\n"

@@ -1,9 +1,9 @@
 // These tests run whole copies of the program on a simulated machine.
 import server/scenarios { becomes_true, read_file, start_command }
-import ./main
-import ./plan { Plan }
-import ./plans { file_of, small }
-import ./programs { press, screen, start }
+import ../main
+import ../plan { Plan }
+import ../test_helpers/plans { file_of, small }
+import ../test_helpers/programs { press, screen, start }
 
 fn is_saved(text: Str) -> Bool { read_file("plan.json")?.contains(text) else false }
 

@@ -2,12 +2,12 @@
 import file_details
 import io
 import server/scenarios { HostProcess, main_host, read_file, write_file }
-import ./desks { clear }
-import ./ledger { Ledger }
-import ./main
-import ./plans { file_of, small }
-import ./programs { names_in, press, start }
-import ./stepdown { Charge }
+import ../test_helpers/desks { clear }
+import ../ledger { Ledger }
+import ../main
+import ../test_helpers/plans { file_of, small }
+import ../test_helpers/programs { names_in, press, start }
+import ../stepdown { Charge }
 
 fn rename(from: Path, to: Path) { main_host().run_function(() => io.rename(from, to)) }
 

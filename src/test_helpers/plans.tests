@@ -1,10 +1,10 @@
 // Plans for the other tests to use.
 import random
-import ./figures { Amount, Cap, Quantity, Usage, Usd }
-import ./ledger { Ledger }
-import ./plan { Plan }
+import ../figures { Amount, Cap, Quantity, Usage, Usd }
+import ../ledger { Ledger }
+import ../plan { Plan }
 
-const sample_file: [u8] = embed "../sample.json"
+const sample_file: [u8] = embed "../../sample.json"
 
 pub fn sample() -> Plan { read(sample_file) }
 

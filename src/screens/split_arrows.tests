@@ -1,10 +1,10 @@
 // An arrow key is sent as Esc, `[` and a letter, and a slow connection may split those up.
 import random
 import server/scenarios { read_file, write_file }
-import ./desks { Desk, down, escape, up }
-import ./main
-import ./plans { file_of, sample }
-import ./programs { press, screen, start }
+import ../test_helpers/desks { Desk, down, escape, up }
+import ../main
+import ../test_helpers/plans { file_of, sample }
+import ../test_helpers/programs { press, screen, start }
 
 test "an arrow key that arrives in two parts moves no pool, and a real move says so"
     with scenarios {

@@ -1,10 +1,11 @@
-// Types random histories into the program, and compares it with a slow model of the ticket's rules.
+// Types random histories of edits, closings, undos and restarts into the screens, and compares what
+// they show with a slow model of the rules for periods, caps and ended projects.
 import random
-import ./desks { Desk, clear, down, escape, home }
-import ./figures { Usd, dollars }
-import ./ledger { Ledger }
-import ./plans { office }
-import ./stepdown { Charge }
+import ../test_helpers/desks { Desk, clear, down, escape, home }
+import ../figures { Usd, dollars }
+import ../ledger { Ledger }
+import ../test_helpers/plans { office }
+import ../stepdown { Charge }
 
 // A grant is known by its position among all that there have ever been. The Projects screen has
 // them in the order of their ranks.

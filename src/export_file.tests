@@ -1,8 +1,8 @@
 import system { FakeDisk }
+import ./test_helpers/exports { titles }
 
 with Fs, Disk, FileInfo, FileControl = FakeDisk.new()
 
-const titles = "Period,Project,Allocated,Uncovered"
 const byte_order_mark = "\u{feff}"
 
 // Each way that an earlier export's first line may be spelled, without its line feed.

@@ -3,15 +3,14 @@
 import random
 import ./app { App }
 import ./test_helpers/desks { Desk, clear, click, down, escape, left, right, up }
-import ./test_helpers/plans { Sketch, drawn_plan, office }
+import ./test_helpers/plans { Sketch, any_plan, office }
 import ./stepdown { step_down }
 
-fn any_plan(edit rng: random.Rng) -> Plan {
-  services = rng.between(1, 8)
-  projects = rng.between(1, 8)
-  var plan = drawn_plan(edit rng, services, projects, 999_999_999_999.99)
+// Any plan, with a kept order that its first and last pools have changed places since.
+fn reordered_plan(edit rng: random.Rng) -> Plan {
+  var plan = any_plan(edit rng, 8, 8, 999_999_999_999.99)
   _ = plan.keep_order()
-  plan.swap_services(0, services - 1)
+  plan.swap_services(0, plan.services.size - 1)
   plan
 }
 
@@ -34,7 +33,7 @@ test "a form that's entered as it was opened changes nothing" (sketch: Sketch) {
 
 test "a change of name is made to the selected row, and moves no money in any order" (seed: u64) {
   var rng = random.new(seed)
-  plan = any_plan(edit rng)
+  plan = reordered_plan(edit rng)
   service = rng.below(plan.services.size)
   project = rng.below(plan.projects.size)
   var desk = Desk.new(plan)
@@ -50,7 +49,7 @@ test "a change of name is made to the selected row, and moves no money in any or
 
 test "d deletes the selected row, and nothing else" (seed: u64) {
   var rng = random.new(seed)
-  var plan = any_plan(edit rng)
+  var plan = reordered_plan(edit rng)
   service = rng.below(plan.services.size)
   project = rng.below(plan.projects.size)
   var desk = Desk.new(plan)
@@ -68,7 +67,7 @@ test "d deletes the selected row, and nothing else" (seed: u64) {
 
 test "a use is entered for the selected row and step, and a blank one is none" (seed: u64) {
   var rng = random.new(seed)
-  var plan = any_plan(edit rng)
+  var plan = reordered_plan(edit rng)
   service = rng.below(plan.services.size)
   users = (plan.projects.map(project => project.name) + plan.order()).filter(
     name => name != plan.services[service].name
@@ -131,7 +130,7 @@ fn row_acted_on(before: App, after: App) -> Text? {
 
 test "wherever Tab and the mouse have been, a key only acts on the highlighted row" (seed: u64) {
   var rng = random.new(seed)
-  var desk = Desk.new(any_plan(edit rng))
+  var desk = Desk.new(reordered_plan(edit rng))
   desk.session.resize((120, 24))  // These plans' amounts need the room.
   _ = desk.press(["1", "2", "2\r", "3", "4"][rng.below(5)])
   for _ in 0..12 {

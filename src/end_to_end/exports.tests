@@ -4,17 +4,13 @@ import server/scenarios { HostProcess, main_host, read_file, write_file }
 import ../test_helpers/desks { clear, down, escape }
 import ../ledger { Ledger }
 import ../main
-import ../plan { Plan }
+import ../test_helpers/exports { heading }
 import ../test_helpers/plans { file_of, sample, small }
-import ../test_helpers/programs { names_in, press, screen, start }
-
-const heading = "Period,Project,Allocated,Uncovered\n"
-const small_export = heading + "(open),Alpha,900.00,0.00\n(open),Beta,300.00,0.00\n"
-
-fn start_on(plan: Plan) -> HostProcess {
-  write_file("plan.json", file_of(plan))
-  start()
+import ../test_helpers/programs {
+  Happening, names_in, press, screen, set_plan_file, start, start_on,
 }
+
+const small_export = heading + "(open),Alpha,900.00,0.00\n(open),Beta,300.00,0.00\n"
 
 // Exports from the Projects screen, and returns the file's lines after the first.
 fn export_to(program: HostProcess, name: Str) -> Text {
@@ -223,8 +219,6 @@ test "a second copy doesn't export figures that the first has changed" with scen
   })
 }
 
-type Happening = entry | overwrite | removal | putting_back
-
 test "an export is made just when the plan's file is as this run last knew it" with scenarios {
   run_as_written()
   var ledger = Ledger.new(small())
@@ -254,14 +248,6 @@ test "an export is made just when the plan's file is as this run last knew it" w
     press(program, "2xout.csv\r", if is_current { "out.csv was written." } else { out_of_date })
     expect (read_file("out.csv") is not none) == is_current
   })
-}
-
-fn set_plan_file(contents: Str?) {
-  if contents is some(text) {
-    write_file("plan.json", text)
-  } else if read_file("plan.json") is not none {
-    scenarios.remove_file("plan.json")
-  }
 }
 
 test "this run's own save doesn't stop an export, wherever it failed" with scenarios {

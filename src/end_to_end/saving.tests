@@ -1,9 +1,9 @@
-// These tests run whole copies of the program on a simulated machine.
+// These tests save from whole copies of the program on a simulated machine.
 import server/scenarios { becomes_true, read_file, start_command }
 import ../main
 import ../plan { Plan }
 import ../test_helpers/plans { file_of, small }
-import ../test_helpers/programs { press, screen, start }
+import ../test_helpers/programs { Happening, press, screen, set_plan_file, start, start_on }
 
 fn is_saved(text: Str) -> Bool { read_file("plan.json")?.contains(text) else false }
 
@@ -26,8 +26,7 @@ test "an undo is saved at once, like any other change" with scenarios {
 
 test "closing and reopening are saved at once, and a look back saves nothing" with scenarios {
   scenarios.run(main.main, autostart: false, () => {
-    scenarios.write_file("plan.json", file_of(small()))
-    press(start(), "5cQ1\r", "Costs 0.00")
+    press(start_on(small()), "5cQ1\r", "Costs 0.00")
     scenarios.power_loss()
 
     closed = read_file("plan.json")
@@ -95,40 +94,41 @@ test "figures that are overwritten after their last save are printed at the end"
   })
 }
 
-type Happening = entry | overwrite | removal
-
 test "what was entered ends up in the file or is kept and printed, whoever else uses the file"
     with scenarios {
   run_as_written()
   happenings = List.filled_by(each(0..=3), _ => each(Happening.all))
   scenarios.run(main.main, autostart: false, () => {
-    var entered = Plan.new(), theirs: Text? = none
-    scenarios.write_file("plan.json", file_of(entered))
-    program = start()
+    var entered = Plan.new()
+    var known = file_of(entered)
+    var in_file: Text? = known
+    program = start_on(entered)
     for at, happening in happenings {
       match happening {
         :entry => {
           entered.add_service("Mine{at}", 1, "")
           press(program, "aMine{at}\t1\r", "Costs {entered.services.size}.00")
+          if in_file == known {
+            known = file_of(entered)
+            in_file = known
+          }
+
+          continue
         }
-        :overwrite => {
-          text = "theirs {at}"
-          scenarios.write_file("plan.json", text)
-          theirs = text
-        }
-        :removal => {
-          scenarios.remove_file("plan.json")
-          theirs = none
-        }
+        :overwrite => in_file = "theirs {at}"
+        :removal => in_file = none
+        :putting_back => in_file = known
       }
+
+      set_plan_file(in_file)
     }
 
     program.type_text("q")
     exit_code = program.wait_for_exit(1s)
-    is_alone = happenings.all(happening => happening is :entry)
-    expect read_file("plan.json") == if is_alone { file_of(entered) } else { theirs }
+    is_current = in_file == known
+    expect read_file("plan.json") == if is_current { file_of(entered) } else { in_file }
 
-    is_at_risk = not is_alone and happenings.has(:entry)
+    is_at_risk = not is_current and happenings.has(:entry)
     expect exit_code == if is_at_risk { 1 } else { 0 }
     expect program.terminal_output().replace("\r", "").contains(file_of(entered)) == is_at_risk
     expect read_file("plan.json.unsaved") == if is_at_risk { file_of(entered) } else { none }

@@ -6,14 +6,15 @@ import ../test_helpers/desks { clear }
 import ../ledger { Ledger }
 import ../main
 import ../test_helpers/plans { file_of, small }
-import ../test_helpers/programs { names_in, press, start }
+import ../test_helpers/programs { names_in, press, start, start_on }
 import ../stepdown { Charge }
 
 fn rename(from: Path, to: Path) { main_host().run_function(() => io.rename(from, to)) }
 
-// Starts on plan.json, which is then moved, and gives the office a cost that can't be saved.
+// Starts on the small plan, whose file is then moved, and gives the office a cost that can't be
+// saved.
 fn start_unsaved(cost: Str) -> HostProcess {
-  program = start()
+  program = start_on(small())
   rename("plan.json", "moved.json")
   press(program, "e\t{clear}{cost}\r", "Not saved")
   program
@@ -29,7 +30,6 @@ fn last_message(program: HostProcess) -> Text {
 
 test "unsaved figures are kept in a new file, at a hangup and at q" with scenarios {
   scenarios.run(main.main, autostart: false, () => {
-    write_file("plan.json", file_of(small()))
     first = start_unsaved("1,000")
     first.signal(:hup)
     expect first.wait_for_exit(1s) == 129
@@ -38,7 +38,6 @@ test "unsaved figures are kept in a new file, at a hangup and at q" with scenari
     expect read_file("plan.json") is none and read_file("moved.json") == file_of(small())
 
     kept = read_file("plan.json.unsaved")
-    rename("moved.json", "plan.json")
     second = start_unsaved("2,400")
     second.type_text("q")
     expect second.wait_for_exit(1s) == 1
@@ -80,8 +79,7 @@ test "however a run ends, every period is kept in a new file if it has to be, an
   var entered = Ledger.new(small())
   entered.close("Q1")
   scenarios.run(main.main, autostart: false, () => {
-    write_file("plan.json", file_of(small()))
-    program = start()
+    program = start_on(small())
     if is_moved { rename("plan.json", "moved.json") }
     before = names_in(".")
     press(program, "5cQ1\r", "Costs 0.00")
@@ -111,7 +109,6 @@ test "the figures take the first name that's free, and nothing else is touched" 
       }
     }
 
-    write_file("plan.json", file_of(small()))
     program = start_unsaved("1,000")
     (before, contents) = (names_in("."), names.map(name => read_file(name)))
     expect end(program, :quit) == 1
@@ -126,8 +123,7 @@ test "the figures take the first name that's free, and nothing else is touched" 
 
 test "two copies that end at once each keep their own figures" with scenarios {
   scenarios.run(main.main, autostart: false, () => {
-    write_file("plan.json", file_of(small()))
-    copies = [start(), start_unsaved("1,000")]
+    copies = [start_on(small()), start_unsaved("1,000")]
     press(copies[0], "e\t{clear}400\r", "Not saved")
     for program in copies { program.signal(:hup) }
     for program in copies { expect program.wait_for_exit(1s) == 129 }
@@ -138,7 +134,6 @@ test "two copies that end at once each keep their own figures" with scenarios {
 
 test "if no new file can be written, the last message says so" with scenarios {
   scenarios.run(main.main, autostart: false, () => {
-    write_file("plan.json", file_of(small()))
     program = start_unsaved("1,000")
     before = names_in(".")
     scenarios.set_disk_fault(each(:full, :error))
@@ -152,7 +147,6 @@ test "a slow disk, and a hangup while it's waited for, don't cut the new file sh
     with scenarios {
   ending: Ending = each(:quit, :hangup)
   scenarios.run(main.main, autostart: false, () => {
-    write_file("plan.json", file_of(small()))
     program = start_unsaved("1,000")
     scenarios.set_disk_fault(:slow(20s))
     expect end(program, ending) is none

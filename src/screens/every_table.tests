@@ -5,7 +5,7 @@ import ../test_helpers/desks { Desk, clear, down, home, right }
 import ../figures { Usd }
 import ../ledger { Ledger }
 import ../plan { Plan }
-import ../test_helpers/plans { drawn_plan }
+import ../test_helpers/plans { any_plan, drawn_plan }
 import ../route_tree { RouteTree }
 import ../stepdown { Charge, Outcome, step_down }
 
@@ -13,12 +13,10 @@ import ../stepdown { Charge, Outcome, step_down }
 const limit: figures.Amount = 999_999_999.99
 
 // The figures of a plan are in the tens or in the hundreds of millions, or anywhere between.
-fn any_plan(edit rng: random.Rng) -> Plan {
-  services = rng.between(1, 10)
-  projects = rng.between(1, 20)
+fn plan_that_fits(edit rng: random.Rng) -> Plan {
   largest =
     Usd.units(limit.units / 10.pow(rng.weighted([4.0, 2.0, 2.0, 1.0, 0.0, 0.0, 0.0, 1.0]) else 0))
-  drawn_plan(edit rng, services, projects, largest)
+  any_plan(edit rng, 10, 20, largest)
 }
 
 // This doesn't use the program's own way of writing an amount.
@@ -126,7 +124,7 @@ fn received_by(outcome: Outcome, party: Size) -> Usd {
 
 test "the Services screen has each pool's figures" (seed: u64) {
   var rng = random.new(seed)
-  plan = any_plan(edit rng)
+  plan = plan_that_fits(edit rng)
   outcome = step_down(plan)
   var table = Table {
     columns: [
@@ -159,7 +157,7 @@ test "the Services screen has each pool's figures" (seed: u64) {
 
 test "the Projects screen has each charge, and the pools that nobody uses" (seed: u64) {
   var rng = random.new(seed)
-  plan = any_plan(edit rng)
+  plan = plan_that_fits(edit rng)
   outcome = step_down(plan)
   var table = Table {
     columns: [
@@ -211,7 +209,7 @@ test "the Projects screen has each charge, and the pools that nobody uses" (seed
 
 test "each step has every party's use, part and share" (seed: u64) {
   var rng = random.new(seed)
-  plan = any_plan(edit rng)
+  plan = plan_that_fits(edit rng)
   outcome = step_down(plan)
   at = rng.below(plan.services.size)
   service = plan.services[at]
@@ -253,7 +251,7 @@ test "each step has every party's use, part and share" (seed: u64) {
 
 test "a trace has each stop's figures, and where they began" (seed: u64) {
   var rng = random.new(seed)
-  plan = any_plan(edit rng)
+  plan = plan_that_fits(edit rng)
   project = rng.below(plan.projects.size)
   charge = step_down(plan).charges[project]
   var desk = Desk.new(plan), tree = RouteTree.new(Frozen.of(Books.new(plan)), project)
@@ -443,7 +441,7 @@ fn Desk.expect_comparison(edit self, plan: Plan, kept: Plan) {
 
 test "orders are compared on the Services and Compare screens" (seed: u64) {
   var rng = random.new(seed)
-  var plan = any_plan(edit rng), kept = List<Plan>()
+  var plan = plan_that_fits(edit rng), kept = List<Plan>()
   var desk = Desk.new(plan)
   _ = desk.press("\t")
   desk.expect_table(outcome_table(plan))

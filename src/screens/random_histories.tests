@@ -4,6 +4,7 @@ import random
 import ../test_helpers/desks { Desk, clear, down, escape, home }
 import ../figures { Usd, dollars }
 import ../ledger { Ledger }
+import ../test_helpers/exports { heading }
 import ../test_helpers/plans { office }
 import ../stepdown { Charge }
 
@@ -84,7 +85,7 @@ fn plain(amount: Usd) -> Text { "{amount.units / 100}.{(amount.units % 100).zero
 
 // Whatever no project has a share of is in the last line, so the lines add up to the costs.
 fn Model.export_of(self, bill: Bill) -> Text {
-  var text = "Period,Project,Allocated,Uncovered\n", unused = bill.costs
+  var text = copy heading, unused = bill.costs
   for grant, charge in bill.charges {
     text.add("{bill.name},{@grants[grant].name},")
     text.add("{plain(charge.allocated)},{plain(charge.uncovered)}\n")

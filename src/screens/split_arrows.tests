@@ -1,17 +1,16 @@
 // An arrow key is sent as Esc, `[` and a letter, and a slow connection may split those up.
 import random
-import server/scenarios { read_file, write_file }
+import server/scenarios { read_file }
 import ../test_helpers/desks { Desk, down, escape, up }
 import ../main
 import ../test_helpers/plans { file_of, sample }
-import ../test_helpers/programs { press, screen, start }
+import ../test_helpers/programs { press, screen, start_on }
 
 test "an arrow key that arrives in two parts moves no pool, and a real move says so"
     with scenarios {
   run_as_written()  // If the Esc were read late, the two parts would rightly be one key.
   scenarios.run(main.main, autostart: false, () => {
-    write_file("plan.json", file_of(sample()))
-    program = start()
+    program = start_on(sample())
     program.type_text(down + escape)
     scenarios.wait(80ms)
     program.type_text("[B")

@@ -69,6 +69,18 @@ pub fn Sketch.plan(self) -> Plan {
   plan
 }
 
+// A drawn plan with at least one service and one project, and at most this many.
+pub fn any_plan(
+  edit rng: random.Rng,
+  max_services: Size,
+  max_projects: Size,
+  limit: Amount,
+) -> Plan {
+  services = rng.between(1, max_services)
+  projects = rng.between(1, max_projects)
+  drawn_plan(edit rng, services, projects, limit)
+}
+
 // A plan of any size, with figures of every length. The costs add up to less than `limit`.
 pub fn drawn_plan(edit rng: random.Rng, services: Size, projects: Size, limit: Amount) -> Plan {
   var plan = Plan.new()

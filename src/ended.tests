@@ -69,6 +69,22 @@ test "a grant whose share was all uncovered comes back, and one that isn't liste
   expect desk.press("5").contains("Alpha 0.00 900.00\nBeta (ended) 300.00 0.00\nIdle 0.00 0.00")
 }
 
+test "a service can take an ended project's name, and keeps it from coming back until it's gone" {
+  var desk = without_alpha()
+  expect desk.press("1aalpha\t0\r").contains("2 alpha")
+  expect desk.press("2aAlpha\r").contains("The name alpha is already in use.")
+  _ = desk.press(escape)
+  expect desk.press("1d2aAlpha\t1,500\r").contains("Alpha: allocated before 900.00, room 600.00")
+}
+
+test "reopening ends a grant that had come back since, and u brings it back again" {
+  var desk = without_alpha()
+  room = "Alpha: allocated before 900.00, room 100.00"
+  expect desk.press("1e\t{clear}400\r5cQ2\r2aAlpha\t10% of 10,000\r").contains(room)
+  expect desk.press("5ry").contains("Alpha (ended) 900.00 0.00\nBeta 700.00 0.00")
+  expect desk.press("u2").contains(room)
+}
+
 // Earlier versions let Beta be renamed to the ended Alpha's name.
 fn with_two_alphas() -> Desk {
   var desk = without_alpha()

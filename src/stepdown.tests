@@ -35,6 +35,21 @@ test "in a tie, the odd cent goes to whoever is listed first" {
   expect step_down(plan).steps[2].shares == [0, 0, 0, 250.01, 250]
 }
 
+test "in a tie with a project, the odd cent goes to a service that's left" {
+  var plan = Plan.new()
+  plan.add_service("Office", 100, "")
+  plan.add_service("Post", 0, "")
+  plan.add_project("Alpha", none)
+  plan.add_project("Beta", none)
+  for party in 1..=3 { plan.set_use(0, party, 1) }
+  plan.set_use(1, 3, 1)
+  expect step_down(plan).steps[1].pool == 33.34
+  expect step_down(plan).charges.map(charge => charge.allocated) == [33.33, 66.67]
+
+  plan.swap_services(0, 1)
+  expect step_down(plan).charges.map(charge => charge.allocated) == [50, 50]
+}
+
 test "an empty plan has nothing to charge" {
   expect step_down(Plan.new()) == Outcome { steps: [], charges: [] }
 }

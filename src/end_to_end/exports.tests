@@ -146,6 +146,25 @@ test "an empty file or an earlier export is replaced, even after a spreadsheet h
   })
 }
 
+test "a link is followed, and what it leads to is replaced only if it's an export" with scenarios {
+  scenarios.run(main.main, autostart: false, () => {
+    write_file("old.csv", "{heading}Q1,Alpha,1.00,0.00\n")
+    write_file("notes", "hello")
+    main_host().run_function(() => {
+      file_details.make_symlink("old.csv", "latest.csv")
+      file_details.make_symlink("notes", "notes.csv")
+    })
+
+    program = start_on(small())
+    press(program, "2xlatest.csv\r", "latest.csv was written.")
+    expect read_file("old.csv") == small_export
+    expect main_host().run_function(() => file_details.link_target("latest.csv")) == "old.csv"
+
+    press(program, "xnotes.csv\r", "That file isn't an earlier export. Choose another name.")
+    expect read_file("notes") == "hello"
+  })
+}
+
 test "a file that appears while an export is being written isn't replaced" with scenarios {
   scenarios.run(main.main, autostart: false, () => {
     program = start_on(small())

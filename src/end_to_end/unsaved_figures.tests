@@ -121,6 +121,18 @@ test "the figures take the first name that's free, and nothing else is touched" 
   })
 }
 
+test "a run that began on kept figures keeps its own under a longer name" with scenarios {
+  scenarios.run(main.main, autostart: false, () => {
+    write_file("p.json.unsaved", file_of(small()))
+    program = start("p.json.unsaved")
+    scenarios.remove_file("p.json.unsaved")
+    press(program, "e\t{clear}400\r", "Not saved")
+    expect end(program, :ctrl_c) == 1
+    expect charges_in("p.json.unsaved.unsaved")[0].allocated == 300
+    expect last_message(program).contains("p.json.unsaved.unsaved")
+  })
+}
+
 test "two copies that end at once each keep their own figures" with scenarios {
   scenarios.run(main.main, autostart: false, () => {
     copies = [start_on(small()), start_unsaved("1,000")]

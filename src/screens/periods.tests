@@ -1,5 +1,5 @@
 // Closing, reopening and looking back at periods, as they're typed and shown.
-import ../test_helpers/desks { Desk, clear, down, escape, home }
+import ../test_helpers/desks { Desk, clear, click, down, escape, home }
 import ../test_helpers/plans { sample, small }
 
 const half_year = "1{home}e\t{clear}24,000\r{down}e\t{clear}18,250\r{down}e\t{clear}14,875\r"
@@ -150,6 +150,17 @@ test "a look back shows the period as it was closed, and 5 ends it" {
 
   expect desk.row_after("5") == "H1 57,125.00 57,125.00 0.00"
   expect desk.press("1") == open
+}
+
+test "a click on a tab stays in a look back, unless it's the Periods tab" {
+  var desk = Desk.new(small())
+  tabs = desk.draw_after("5cQ1\r\r")
+  screen = desk.press(click(tabs.find_bytes("Projects") else panic("it's a tab"), 0))
+  expect screen.contains("Looking back at Q1")
+  expect screen.contains("Alpha 900.00 1,500.00 900.00 0.00")
+
+  after = desk.press(click(tabs.find_bytes("Periods") else panic("it's a tab"), 0))
+  expect after.contains("To date") and not after.contains("Looking back")
 }
 
 test "in a look back, a key that would change something only says that the period is closed" {

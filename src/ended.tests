@@ -1,9 +1,11 @@
 // What becomes of a project that's deleted, when its name is used again.
+import ./file_format
 import ./test_helpers/desks { Desk, clear, down, escape, home }
-import ./ledger { Ledger }
 import ./test_helpers/plans { small }
 
-fn restarted(desk: Desk) -> Desk { Desk.of(Ledger.from_json(desk.app.ledger.to_json())) }
+fn restarted(desk: Desk) -> Desk {
+  Desk.of(file_format.decode(file_format.encode(desk.app.ledger.value)))
+}
 
 // The small plan is closed as Q1, and Alpha has been deleted since.
 fn without_alpha() -> Desk {
@@ -89,7 +91,9 @@ test "reopening ends a grant that had come back since, and u brings it back agai
 fn with_two_alphas() -> Desk {
   var desk = without_alpha()
   _ = desk.press("e{clear}Namesake\r1e\t{clear}1,000\r")
-  Desk.of(Ledger.from_json(desk.app.ledger.to_json().replace("Namesake", "Alpha")))
+  Desk.of(
+    file_format.decode(file_format.encode(desk.app.ledger.value).replace("Namesake", "Alpha"))
+  )
 }
 
 test "a project that already has an ended one's name stays apart from it, and can be changed" {

@@ -1,5 +1,4 @@
 // The numbers that the treasurer enters, and how they're typed and shown.
-import json { Json }
 
 pub type Usd = Decimal(2)
 
@@ -12,7 +11,6 @@ pub type Percent = Hundredths where 0 <= it <= 999.99
 // The most overhead that a grant will pay. A rate's base is usually the grant's direct costs.
 pub type Cap = amount(Amount) | rate(Rate)
 pub data Rate { percent: Percent, base: Amount }
-pub Cap is Json
 
 // A rate is rounded down, since rounding up would go beyond it.
 pub fn Cap.limit(self) -> Usd {

@@ -2,6 +2,7 @@
 // that was asked for, to the row that was selected.
 import random
 import ./app { App }
+import ./file_format
 import ./test_helpers/desks { Desk, clear, click, down, escape, left, right, up }
 import ./test_helpers/plans { Sketch, any_plan, office }
 import ./stepdown { step_down }
@@ -95,7 +96,7 @@ test "whatever name and measure a form accepts are read back from the file" (
   form.fields[0].typed = name
   form.fields[2].typed = measure
   changed = form.applied_to(Ledger.new(plan)) catch _ { return }
-  expect Ledger.from_json(changed.to_json()) == changed
+  expect file_format.decode(file_format.encode(changed)) == changed
 }
 
 test "d deletes nothing while the highlighted row is a project in the outcome" {

@@ -1,13 +1,10 @@
 // All the periods: those that are closed, and the one that's open.
-import format { Flat }
-import json { Json }
 import unicode
 import ./accounts { Account, cents_charged, cents_in, number_of }
 import ./books { Books }
 import ./figures { Usd }
-import ./plan { BadName, Plan, Saved, Unreadable, is_within }
+import ./plan { BadName, Plan, is_within }
 import ./route_tree { Column }
-import ./stepdown { Charge }
 
 // A closed period, as it stood at closing.
 pub data Period { name: Text, books: Frozen<Books> }
@@ -152,60 +149,4 @@ pub fn Ledger.standings(self) -> List<Standing> {
 // The pools that nobody used, over all periods.
 pub fn Ledger.stranded(self) -> Usd {
   @closed.sum(period => period.books.outcome.stranded()) + @open.outcome.stranded()
-}
-
-// The file's layout. The open period is at its top level, where a plan was before there were
-// periods.
-data SavedLedger { open: Flat<Saved>, closed_periods: List<SavedPeriod> = [] }
-SavedLedger is Json { is_saved = true }
-
-// The outcome is recorded so that an edit of the file can't change what was billed unnoticed.
-data SavedPeriod { name: Text, figures: Saved, charges: List<Charge>, stranded: Usd }
-
-fn Period.to_saved(self) -> SavedPeriod {
-  SavedPeriod {
-    name: @name,
-    figures: @books.plan.to_saved(),
-    charges: @books.outcome.charges,
-    stranded: @books.outcome.stranded(),
-  }
-}
-
-pub fn Ledger.to_json(self) -> Text {
-  saved = SavedLedger {
-    open: Flat(@open.plan.to_saved()),
-    closed_periods: @closed.map(period => period.to_saved()),
-  }
-
-  json.pretty(json.encode(saved)) + "\n"
-}
-
-// Each period is closed again in turn, so a file is held to the same rules as the keys are.
-pub fn Ledger.from_json(bytes: [u8]) -> Ledger fails Unreadable {
-  saved = json.decode_saved<SavedLedger>(bytes) catch e { fail Unreadable { reason: "{e}" } }
-  var ledger = Ledger.new(Plan.new())
-  for period in saved.closed_periods {
-    ledger.close_again(period) catch flaw {
-      fail Unreadable { reason: "in the period {period.name}, {flaw.reason}" }
-    }
-  }
-
-  ledger.enter(Plan.from_saved(saved.open.value, ledger.open.plan.accounts))
-  ledger
-}
-
-fn Ledger.close_again(edit self, period: SavedPeriod) fails Unreadable {
-  @enter(Plan.from_saved(period.figures, @open.plan.accounts))
-  if @open.outcome.charges != period.charges or @open.outcome.stranded() != period.stranded {
-    fail Unreadable { reason: "the recorded outcome doesn't follow from the figures" }
-  }
-
-  @close(period.name) catch e {
-    fail Unreadable {
-      reason: match e {
-        NoCosts(_) => "the costs total 0"
-        BadName(_) => "the name is blank or an earlier period's"
-      },
-    }
-  }
 }

@@ -13,7 +13,7 @@ import unix { SignalKind }
 import extra/term_ui as ui
 import ./app { App }
 import ./export_file
-import ./plan { Unreadable }
+import ./file_format { Unreadable }
 import ./plan_file { PlanFile }
 import ./view
 
@@ -86,7 +86,7 @@ fn save_at_end(path: Path, edit state: State) -> Unsaved? {
     state.file.save(path, state.app.ledger.value)
     if state.app.revision > 0 { state.file.check_unchanged(path) }
   } catch e {
-    return keep(path, state.app.ledger.to_json(), describe(e))
+    return keep(path, file_format.encode(state.app.ledger.value), describe(e))
   }
 
   none

@@ -1,5 +1,4 @@
 // Everything that the treasurer enters for one period. Its charges are worked out from that.
-import json { Json }
 import unicode
 import ./accounts { Account }
 import ./figures { Amount, Cap, Usage, Usd, dollars }
@@ -92,7 +91,7 @@ spec fn is_no_namesake(plan: Plan, project: Project) -> Bool {
   }
 }
 
-spec fn have_own_accounts(projects: [Project], accounts: Int) -> Bool {
+pub spec fn have_own_accounts(projects: [Project], accounts: Int) -> Bool {
   every at, project in projects {
     if project.account is some(number) {
       number < accounts and every earlier in 0..at { projects[earlier].account != number }
@@ -109,7 +108,7 @@ pub spec fn is_within(allocated: Usd, cap: Cap?) -> Bool {
 }
 
 // No two services or projects have the same name, even in different case.
-spec fn have_distinct_names(services: [Service], projects: [Project]) -> Bool {
+pub spec fn have_distinct_names(services: [Service], projects: [Project]) -> Bool {
   services.all_distinct(service => unicode.name_key(service.name))
     and projects.all_distinct(project => unicode.name_key(project.name))
     and every service in services {
@@ -120,7 +119,7 @@ spec fn have_distinct_names(services: [Service], projects: [Project]) -> Bool {
 spec fn are_distinct(a: Str, b: Str) -> Bool { unicode.name_key(a) != unicode.name_key(b) }
 
 // Every user of a service is a project or another service, so no use is passed over.
-spec fn are_users_known(services: [Service], projects: [Project]) -> Bool {
+pub spec fn are_users_known(services: [Service], projects: [Project]) -> Bool {
   every service in services {
     every user, _ in service.users { user != service.name and is_party(user, services, projects) }
   }
@@ -130,7 +129,7 @@ spec fn is_party(name: Text, services: [Service], projects: [Project]) -> Bool {
   services.any(service => service.name == name) or projects.any(project => project.name == name)
 }
 
-spec fn has_each_once(order: [Text], services: [Service]) -> Bool {
+pub spec fn has_each_once(order: [Text], services: [Service]) -> Bool {
   is_permutation(order, services.map(service => service.name))
 }
 
@@ -152,6 +151,28 @@ pub fn CapTooLow.message(self) -> Text {
 }
 
 pub fn Plan.new() -> Plan { Plan {} }
+
+// A plan from parts that are known to keep its rules, such as those of a file that has been
+// checked.
+pub fn Plan.of(
+  take services: List<Service>,
+  take projects: List<Project>,
+  take kept_orders: List<Order>,
+  take ended: List<Ended>,
+  take accounts: Frozen<List<Account>>,
+) -> Plan {
+  proved require have_distinct_names(services, projects) and are_users_known(services, projects)
+  proved require every order in kept_orders { has_each_once(order, services) }
+  proved require have_own_accounts(projects, accounts.size)
+  proved require every project in ended { project.account < accounts.size }
+  proved require every project in projects {
+    is_within(brought_forward(project, accounts.value), project.cap)
+  }
+
+  claim identical(result.accounts, accounts)
+
+  Plan { services, projects, kept_orders, ended, accounts }
+}
 
 // What the earlier periods allocated to a project.
 pub fn Plan.allocated_before(self, at: Size) -> Usd {
@@ -608,119 +629,4 @@ spec fn service_named(services: [Service], name: Text) -> Service {
   require not services.is_empty()
 
   services.first_where(service => service.name == name) else services[0]
-}
-
-// A plan's layout in the file. It may have been edited by hand, so it only becomes a Plan once it's
-// checked.
-pub data Saved {
-  services: List<Service>,
-  projects: List<Project>,
-  kept_orders: List<Order> = [],
-  ended: List<Ended> = [],
-}
-
-pub Saved is Json
-
-pub data Unreadable { reason: Text }
-
-pub fn Plan.to_saved(self) -> Saved {
-  Saved { services: @services, projects: @projects, kept_orders: @kept_orders, ended: @ended }
-}
-
-// The accounts aren't in the file, since they follow from the periods before this one.
-pub fn Plan.from_saved(take saved: Saved, take accounts: Frozen<List<Account>>) -> Plan
-    fails Unreadable {
-  claim if succeeds { identical(result.accounts, accounts) }
-
-  if saved.flaw() is some(reason) { fail Unreadable { reason } }
-  if saved.flaw_in_accounts(accounts.value) is some(reason) { fail Unreadable { reason } }
-  Saved { services, projects, kept_orders, ended } = take saved
-  Plan { services, projects, kept_orders, ended, accounts }
-}
-
-// Looks for anything that Plan's methods would never have let in.
-fn Saved.flaw(self) -> Text? {
-  claim if result is none { have_distinct_names(@services, @projects) }
-  claim if result is none { are_users_known(@services, @projects) }
-  claim if result is none {
-    every order in @kept_orders { has_each_once(order, @services) }
-  }
-
-  services = @services.map(service => service.name)
-  names = services + @projects.map(project => project.name)
-  if flaw_in_names(names) is some(reason) { return reason }
-  prove every at, service in @services { names[at] == service.name }
-  prove every at, project in @projects { names[@services.size + at] == project.name }
-  prove have_distinct_names(@services, @projects)
-
-  if flaw_in_users(@services, names) is some(reason) { return reason }
-
-  in_order = services.sorted()
-  if @kept_orders.any(order => order.sorted() != in_order) {
-    return "a kept order doesn't have each service once"
-  }
-
-  none
-}
-
-fn Saved.flaw_in_accounts(self, accounts: [Account]) -> Text? {
-  claim if result is none { have_own_accounts(@projects, accounts.size) }
-  claim if result is none {
-    every project in @ended { project.account < accounts.size }
-  }
-
-  claim if result is none {
-    every project in @projects { is_within(brought_forward(project, accounts), project.cap) }
-  }
-
-  var taken = Set<Size>()
-  for project in @projects {
-    number = project.account else continue
-    account = accounts.get(number) else return "{project.name} has an unknown account"
-    if not taken.add(number) { return "{project.name} has another project's account" }
-    if project.cap is some(cap) and cap.limit() < account.allocated {
-      return "{project.name}'s cap is below the {dollars(account.allocated)} that closed periods allocated"
-    }
-  }
-
-  for project in @ended {
-    if project.account >= accounts.size { return "{project.name} has an unknown account" }
-    if not taken.add(project.account) { return "{project.name} has another project's account" }
-    if unicode.name_key(project.name).is_empty() { return "a name is blank" }
-  }
-
-  none
-}
-
-fn flaw_in_names(names: [Text]) -> Text? {
-  claim if result is none { names.all_distinct(name => unicode.name_key(name)) }
-
-  var keys = Set<Text>()
-  for at, name in names {
-    invariant every earlier in 0..at { keys.has(unicode.name_key(names[earlier])) }
-
-    key = unicode.name_key(name)
-    if key.is_empty() { return "a name is blank" }
-    if not keys.add(key) { return "the name {name} is used twice" }
-  }
-
-  none
-}
-
-fn flaw_in_users(services: [Service], names: [Text]) -> Text? {
-  claim if result is none {
-    every service in services {
-      every user, _ in service.users { user != service.name and names.has(user) }
-    }
-  }
-
-  known = Set.of(names)
-  for service in services {
-    for user, _ in service.users {
-      if user == service.name { return "{user} is listed as its own user" }
-      if not known.has(user) { return "{service.name} has an unknown user, {user}" }
-    }
-  }
-
-  none
 }

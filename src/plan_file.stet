@@ -1,6 +1,7 @@
-// The file that holds the ledger.
+// Reading and saving the file that holds the ledger. What's in it is up to file_format.stet.
 import file_changes { Snapshot }
 import io
+import ./file_format
 import ./ledger { Ledger }
 import ./plan { Plan }
 
@@ -16,7 +17,7 @@ pub type PlanFile {
 // A file that's missing holds an empty plan, and isn't created until there's something to save.
 pub fn PlanFile.open(path: Path) -> PlanFile {
   seen = file_changes.snapshot(path)
-  saved = if seen.bytes is some(bytes) { Ledger.from_json(bytes) } else { Ledger.new(Plan.new()) }
+  saved = if seen.bytes is some(bytes) { file_format.decode(bytes) } else { Ledger.new(Plan.new()) }
   PlanFile { seen: Frozen.of(seen), saved: Frozen.of(saved) }
 }
 
@@ -28,13 +29,13 @@ spec fn knows(file: PlanFile, contents: Snapshot) -> Bool {
 pub fn PlanFile.save(edit self, path: Path, ledger: Ledger) {
   // It only writes this ledger, and only over what it had read or written before.
   claim before Snapshot.replace_if_unchanged(expected, _, bytes) {
-    bytes == ledger.to_json().bytes and knows(old self, expected)
+    bytes == file_format.encode(ledger).bytes and knows(old self, expected)
   }
 
   // It never comes to take someone else's change for its own.
-  claim knows(old self, @seen) or @seen.bytes == ledger.to_json().bytes
+  claim knows(old self, @seen) or @seen.bytes == file_format.encode(ledger).bytes
   claim if @unconfirmed is some(attempt) {
-    knows(old self, attempt) or attempt.bytes == ledger.to_json().bytes
+    knows(old self, attempt) or attempt.bytes == file_format.encode(ledger).bytes
   }
 
   // It only succeeds without writing if the file is known to have this ledger already.
@@ -55,7 +56,7 @@ pub fn PlanFile.save(edit self, path: Path, ledger: Ledger) {
     return
   }
 
-  text = ledger.to_json()
+  text = file_format.encode(ledger)
   written = Frozen.of(Snapshot { bytes: copy text.bytes })
   @unconfirmed = written
   @seen.replace_if_unchanged(path, text)

@@ -1,4 +1,5 @@
 import random
+import ./file_format
 import ./test_helpers/desks { Desk, clear, click, down, escape, left, right, up }
 import ./ledger { Ledger }
 import ./plan { Plan }
@@ -144,7 +145,7 @@ test "after any keys the totals agree, the plan reads back, and undo restores it
     _ = desk.press(moves[choice % moves.size])
     books = desk.app.books
     expect books.outcome.allocated() + books.outcome.uncovered() == books.costs()
-    expect Ledger.from_json(desk.app.ledger.to_json()) == desk.app.ledger.value
+    expect file_format.decode(file_format.encode(desk.app.ledger.value)) == desk.app.ledger.value
   }
 
   _ = desk.press(escape)

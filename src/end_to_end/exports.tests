@@ -1,6 +1,7 @@
 // These tests export from whole copies of the program on a simulated machine.
 import file_details
 import server/scenarios { HostProcess, main_host, read_file, write_file }
+import ../file_format
 import ../test_helpers/desks { clear, down, escape }
 import ../ledger { Ledger }
 import ../main
@@ -242,7 +243,7 @@ test "an export is made just when the plan's file is as this run last knew it" w
   run_as_written()
   var ledger = Ledger.new(small())
   ledger.close("Q1")
-  original: Text? = each(ledger.to_json(), none)
+  original: Text? = each(file_format.encode(ledger), none)
   is_looking_back = original is not none and each(false, true)
   happenings = List.filled_by(each(0..=2), _ => each(Happening.all))
   scenarios.run(main.main, autostart: false, () => {

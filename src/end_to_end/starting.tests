@@ -1,8 +1,9 @@
 // These tests start whole copies of the program with arguments or files that it can't go on with.
 import server/scenarios { read_file, run_command, write_file }
+import ../file_format
 import ../ledger { Ledger }
 import ../main
-import ../test_helpers/plans { small }
+import ../test_helpers/plans { small, without_spaces }
 import ../test_helpers/programs { names_in }
 
 test "with no file name or with two, it points to --help and makes no file" with scenarios {
@@ -29,7 +30,7 @@ fn without_alpha() -> Text {
   var plan = ledger.open.plan
   plan.remove_project(0)
   ledger.enter(plan)
-  ledger.to_json().words().list().join("")
+  without_spaces(file_format.encode(ledger))
 }
 
 fn expect_refused(file: Str, reason: Str) {

@@ -2,6 +2,7 @@
 import file_details
 import io
 import server/scenarios { HostProcess, main_host, read_file, write_file }
+import ../file_format
 import ../test_helpers/desks { clear }
 import ../ledger { Ledger }
 import ../main
@@ -21,7 +22,7 @@ fn start_unsaved(cost: Str) -> HostProcess {
 }
 
 fn charges_in(name: Str) -> List<Charge> {
-  Ledger.from_json(read_file(name) else panic("there's no {name}")).open.outcome.charges
+  file_format.decode(read_file(name) else panic("there's no {name}")).open.outcome.charges
 }
 
 fn last_message(program: HostProcess) -> Text {
@@ -87,7 +88,7 @@ test "however a run ends, every period is kept in a new file if it has to be, an
     expect end(program, ending)
       == if is_moved { ending.exit_code } else { ending.exit_code_if_saved }
     holder: Text = if is_moved { "plan.json.unsaved" } else { "plan.json" }
-    expect read_file(holder) == entered.to_json()
+    expect read_file(holder) == file_format.encode(entered)
     expect Set.of(names_in(".")) == Set.of(before + [holder])
   })
 }

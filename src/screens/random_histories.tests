@@ -1,6 +1,7 @@
 // Types random histories of edits, closings, undos and restarts into the screens, and compares what
 // they show with a slow model of the rules for periods, caps and ended projects.
 import random
+import ../file_format
 import ../test_helpers/desks { Desk, clear, down, escape, home }
 import ../figures { Usd, dollars }
 import ../ledger { Ledger }
@@ -198,7 +199,7 @@ test "any history has the model's amounts, and its closed periods look as they d
         model = earlier.pop() else model
       }
       1 => {
-        desk = tall_desk(Ledger.from_json(desk.app.ledger.to_json()))
+        desk = tall_desk(file_format.decode(file_format.encode(desk.app.ledger.value)))
         earlier.clear()
       }
       else => {

@@ -1,6 +1,7 @@
 // Plans for the other tests to use.
 import random
 import ../figures { Amount, Cap, Quantity, Usage, Usd }
+import ../file_format
 import ../ledger { Ledger }
 import ../plan { Plan }
 
@@ -9,9 +10,12 @@ const sample_file: [u8] = embed "../../sample.json"
 pub fn sample() -> Plan { read(sample_file) }
 
 // The file that has this plan as its only period.
-pub fn file_of(plan: Plan) -> Text { Ledger.new(plan).to_json() }
+pub fn file_of(plan: Plan) -> Text { file_format.encode(Ledger.new(plan)) }
 
-pub fn read(file: [u8]) -> Plan { Ledger.from_json(file).open.plan }
+pub fn read(file: [u8]) -> Plan { file_format.decode(file).open.plan }
+
+// The file on one line, where its parts are easier to find and replace.
+pub fn without_spaces(file: Str) -> Text { file.words().list().join("") }
 
 // Payroll serves everyone. Legal serves payroll, bookkeeping and Stars, and Books only the
 // projects. It's small enough to work out by hand.
@@ -42,6 +46,13 @@ pub fn small() -> Plan {
   plan.set_use(0, 1, 3)
   plan.set_use(0, 2, 1)
   plan
+}
+
+// Changes the small plan's one cost in the open period.
+pub fn set_office_cost(edit ledger: Ledger, cost: Amount) {
+  var plan = ledger.open.plan
+  plan.change_service(0, "Office", cost, "")
+  ledger.enter(plan)
 }
 
 // Small uses make ties and unused services likely, and large ones try the limits.

@@ -1,13 +1,15 @@
 // What each project has been charged in the periods so far. A project gets an account when its
 // first period is closed, and is known from then on by that account's number, whatever its name.
+import ./ended_projects { last_name }
 import ./figures { Usd }
-import ./plan { Plan, brought_forward, last_name }
+import ./plan { Plan, brought_forward }
 import ./route_tree { Column }
 import ./stepdown { Charge }
 
 pub type Total = Usd where it >= 0
 
-// The name is the project's latest.
+// The name is the one that the project had at the latest closing, or when it was deleted if that
+// was earlier. It may have been renamed since.
 pub data Account { name: Text, allocated: Total = 0, uncovered: Total = 0 }
 
 pub fn Account.has_had_share(self) -> Bool { @allocated > 0 or @uncovered > 0 }
@@ -59,7 +61,8 @@ pub spec fn total(accounts: [Account]) -> Usd {
   accounts.sum(account => account.allocated + account.uncovered)
 }
 
-// The accounts that the plan began with, once its projects' charges are added to them.
+// The accounts that the plan began with, once its projects' charges are added to them and their
+// names are brought up to date.
 pub fn after(plan: Plan, charges: [Charge]) -> List<Account> {
   require charges.size == plan.projects.size
 
@@ -87,15 +90,20 @@ pub fn after(plan: Plan, charges: [Charge]) -> List<Account> {
   }
 
   var accounts = copy plan.accounts.value
-  for at, project in plan.ended {
+  for at, status in ended_projects.statuses(plan) {
     invariant accounts.size == plan.accounts.size and total(accounts) == total(plan.accounts.value)
     invariant every number, account in accounts {
       account.allocated == plan.accounts[number].allocated
         and account.uncovered == plan.accounts[number].uncovered
-        and account.name == (last_name(plan.ended[..at], number) else plan.accounts[number].name)
     }
 
-    accounts[project.account].name = project.name
+    invariant every number in 0..at {
+      if plan.projects.all(project => project.account != number) {
+        accounts[number].name == (last_name(plan.ended, number) else plan.accounts[number].name)
+      }
+    }
+
+    if status is :ended(name) | :forgotten(name) { accounts[at].name = name }
   }
 
   accounts.grow_by(plan.projects.count(project => project.account is none), Account { name: "" })

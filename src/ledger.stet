@@ -2,8 +2,9 @@
 import unicode
 import ./accounts { Account, cents_charged, cents_in, number_of }
 import ./books { Books }
+import ./ended_projects { is_ended_as }
 import ./figures { Usd }
-import ./plan { BadName, Plan, is_within }
+import ./plan { BadName, Plan, are_distinct, is_within }
 import ./route_tree { Column }
 
 // A closed period, as it stood at closing.
@@ -131,16 +132,30 @@ pub fn Ledger.standings(self) -> List<Standing> {
   claim result.sum(each => each.account.allocated + each.account.uncovered) + @stranded()
     == costs_of(@closed) + @open.plan.services.sum(service => service.cost)
 
-  current = Set.of(accounts.numbers(@open.plan))
+  // Those that are listed as ended are just those whose names would bring them back.
+  claim every each in result {
+    if each.is_ended { ended_projects.has_ended(@open.plan, each.account.name) }
+  }
+
+  claim every number in 0..@open.plan.accounts.size {
+    every name: Text {
+      if is_ended_as(@open.plan, number, name) {
+        result.any(each => each.is_ended and not are_distinct(each.account.name, name))
+      }
+    }
+  }
+
+  statuses = ended_projects.statuses(@open.plan)
   to_date = accounts.after(@open.plan, @open.outcome.charges)
   var standings = List<Standing>()
   for number, account in to_date {
     invariant standings.sum(each => each.account.allocated + each.account.uncovered)
       == accounts.total(to_date[..number])
 
-    is_ended = not current.has(number)
-    if is_ended and not account.has_had_share() { continue }
-    standings.push(Standing { account, is_ended })
+    // A project that was added in this period has no status yet.
+    status = statuses.get(number)
+    if status is some(:forgotten(_)) { continue }
+    standings.push(Standing { account, is_ended: status is some(:ended(_)) })
   }
 
   standings

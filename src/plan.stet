@@ -1,6 +1,7 @@
 // Everything that the treasurer enters for one period. Its charges are worked out from that.
 import unicode
 import ./accounts { Account }
+import ./ended_projects { had_its_name, has_ended, is_ended_as, is_no_namesake }
 import ./figures { Amount, Cap, Usage, Usd, dollars }
 import ./stepdown { Charge }
 
@@ -30,7 +31,8 @@ pub type Plan {
   pub readonly projects: List<Project> = [],
   // Other orders to compare with.
   pub readonly kept_orders: List<Order> = [],
-  // The projects that were deleted in this period, and haven't been brought back.
+  // The projects that were deleted in this period, and haven't been brought back. For all that have
+  // ended, ask `ended_projects.statuses`.
   pub readonly ended: List<Ended> = [],
   // What the earlier periods charged.
   pub readonly accounts: Frozen<List<Account>> = Frozen.of([]),
@@ -62,35 +64,6 @@ pub type Plan {
     }
   }
 
-// The account has had a share, no project has it now, and this was its last name, in any case.
-spec fn is_ended_as(plan: Plan, number: Int, name: Str) -> Bool {
-  account = plan.accounts.get(number) else return false
-  account.allocated + account.uncovered > 0
-    and plan.projects.all(project => project.account != number)
-    and not are_distinct(last_name(plan.ended, number) else account.name, name)
-}
-
-pub spec fn last_name(ended: [Ended], number: Int) -> Text? {
-  ended.last_where(project => project.account == number)?.name
-}
-
-spec fn has_ended(plan: Plan, name: Str) -> Bool {
-  any number in 0..plan.accounts.size { is_ended_as(plan, number, name) }
-}
-
-spec fn had_its_name(plan: Plan, project: Project) -> Bool {
-  plan.projects.any(
-    was => was.account == project.account and not are_distinct(was.name, project.name)
-  )
-}
-
-// If a grant has ended under this project's name, the project has the account of one that did.
-spec fn is_no_namesake(plan: Plan, project: Project) -> Bool {
-  if has_ended(plan, project.name) {
-    project.account is some(number) and is_ended_as(plan, number, project.name)
-  }
-}
-
 pub spec fn have_own_accounts(projects: [Project], accounts: Int) -> Bool {
   every at, project in projects {
     if project.account is some(number) {
@@ -116,7 +89,7 @@ pub spec fn have_distinct_names(services: [Service], projects: [Project]) -> Boo
     }
 }
 
-spec fn are_distinct(a: Str, b: Str) -> Bool { unicode.name_key(a) != unicode.name_key(b) }
+pub spec fn are_distinct(a: Str, b: Str) -> Bool { unicode.name_key(a) != unicode.name_key(b) }
 
 // Every user of a service is a project or another service, so no use is passed over.
 pub spec fn are_users_known(services: [Service], projects: [Project]) -> Bool {
@@ -383,26 +356,6 @@ pub fn Plan.remove_service(edit self, at: Size) {
   }
 }
 
-// The last project that's listed as ended under this name, in any case.
-fn Plan.find_ended(self, name: Str) -> Ended? {
-  claim if result is some(found) { is_ended_as(self, found.account, name) }
-  claim every number in 0..@accounts.size {
-    if is_ended_as(self, number, name) { result is some(found) and number <= found.account }
-  }
-
-  key = unicode.name_key(name)
-  for number, account in reverse @accounts.value {
-    if not account.has_had_share() or @projects.any(project => project.account == number) {
-      continue
-    }
-
-    latest = @ended.last_where(ended => ended.account == number)?.name else account.name
-    if unicode.name_key(latest) == key { return Ended { name: latest, account: number } }
-  }
-
-  none
-}
-
 fn Plan.check_cap(self, project: Project) {
   claim succeeds == is_within(brought_forward(project, @accounts.value), project.cap)
 
@@ -413,7 +366,7 @@ fn Plan.check_cap(self, project: Project) {
 
 // Under an ended project's name, this brings that one back.
 pub fn Plan.add_project(edit self, name: Str, cap: Cap?) {
-  spec added = Project { name, cap, account: (old self).find_ended(name)?.account }
+  spec added = Project { name, cap, account: ended_projects.find(old self, name)?.account }
   claim succeeds
     == (is_free(old self, name, none) and is_within(brought_forward(added, @accounts.value), cap))
   claim if fails { identical(self, old self) }
@@ -426,7 +379,7 @@ pub fn Plan.add_project(edit self, name: Str, cap: Cap?) {
   }
 
   @check_name(name)
-  project = Project { name, cap, account: @find_ended(name)?.account }
+  project = Project { name, cap, account: ended_projects.find(self, name)?.account }
   @check_cap(project)
   @ended.retain(ended => ended.account != project.account)
   @projects.push(project)
@@ -454,7 +407,9 @@ pub fn Plan.change_project(edit self, at: Size, name: Str, cap: Cap?) {
 
   // In an older plan it may have an ended one's name already, and then it can keep that.
   is_renamed = unicode.name_key(name) != unicode.name_key(@projects[at].name)
-  if is_renamed and @find_ended(name) is some(ended) { fail BadName.ended(ended.name) }
+  if is_renamed and ended_projects.find(self, name) is some(ended) {
+    fail BadName.ended(ended.name)
+  }
 
   changed = Project { ..@projects[at], name, cap }
   @check_cap(changed)

@@ -21,12 +21,27 @@ pub fn PlanFile.open(path: Path) -> PlanFile {
   PlanFile { seen: Frozen.of(seen), saved: Frozen.of(saved) }
 }
 
+// Why the file couldn't be saved or checked. `changed` means that something else has changed or
+// removed it.
+pub type Trouble = changed | disk(io.Error)
+
+fn Trouble.of(take failure: io.Error) -> Trouble {
+  if failure.reason is :changed { :changed } else { :disk(failure) }
+}
+
+pub fn Trouble.message(self) -> Text {
+  match self {
+    :changed => "something else has changed the file"
+    :disk(failure) => "{failure}"
+  }
+}
+
 spec fn knows(file: PlanFile, contents: Snapshot) -> Bool {
   contents.bytes == file.seen.bytes
     or (file.unconfirmed is some(attempt) and contents.bytes == attempt.bytes)
 }
 
-pub fn PlanFile.save(edit self, path: Path, ledger: Ledger) {
+pub fn PlanFile.save(edit self, path: Path, ledger: Ledger) fails Trouble {
   // It only writes this ledger, and only over what it had read or written before.
   claim before Snapshot.replace_if_unchanged(expected, _, bytes) {
     bytes == file_format.encode(ledger).bytes and knows(old self, expected)
@@ -51,7 +66,8 @@ pub fn PlanFile.save(edit self, path: Path, ledger: Ledger) {
   }
 
   if @unconfirmed is some(attempt) {
-    if file_changes.snapshot(path).bytes == attempt.bytes { @seen = attempt }
+    found = file_changes.snapshot(path) catch e { fail Trouble.of(e) }
+    if found.bytes == attempt.bytes { @seen = attempt }
   } else if ledger == @saved.value {
     return
   }
@@ -59,36 +75,19 @@ pub fn PlanFile.save(edit self, path: Path, ledger: Ledger) {
   text = file_format.encode(ledger)
   written = Frozen.of(Snapshot { bytes: copy text.bytes })
   @unconfirmed = written
-  @seen.replace_if_unchanged(path, text)
+  @seen.replace_if_unchanged(path, text) catch e { fail Trouble.of(e) }
   @unconfirmed = none
   @seen = written
   @saved = Frozen.of(ledger)
 }
 
 // Fails if something else has changed or removed the file since it was last read or written.
-pub fn PlanFile.check_unchanged(self, path: Path) {
+pub fn PlanFile.check_unchanged(self, path: Path) fails Trouble {
   claim if succeeds {
     any file_changes.snapshot(_, _) returned found { knows(self, found) }
   }
 
-  found = file_changes.snapshot(path).bytes
-  is_own_attempt = @unconfirmed is some(attempt) and found == attempt.bytes
-  if found != @seen.bytes and not is_own_attempt { fail io.error(path, :changed) }
-}
-
-// Writes figures that couldn't be saved to a new file beside the plan's, and returns its path.
-pub fn keep_beside(plan_path: Path, figures: Str) -> Path {
-  // **It replaces nothing.**
-  claim never uses files except [io.save_new]
-
-  var path: Path = "{plan_path}.unsaved", number = 1
-  loop {
-    io.save_new(path, figures) catch io.Error { reason: :exists, .. } {
-      number += 1
-      path = "{plan_path}.unsaved{number}"
-      continue
-    }
-
-    return path
-  }
+  now = file_changes.snapshot(path) catch e { fail Trouble.of(e) }
+  is_own_attempt = @unconfirmed is some(attempt) and now.bytes == attempt.bytes
+  if now.bytes != @seen.bytes and not is_own_attempt { fail Trouble.changed }
 }

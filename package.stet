@@ -4,4 +4,4 @@ stet 55 sha384:26ddffcae810c9e652173bd82c143449b901fbec22662ef3d37be99e9c436ea6b
 limits src/main.stet
   // The plan's file, and an export, which goes wherever the treasurer says.
   may edit anything
-  only src/export_file may use system.any_path, file_details.resolve_link
+  only src/export/output_file may use system.any_path, file_details.resolve_link

@@ -1,10 +1,10 @@
 // The state of the interface, and what the treasurer can do to it. It knows nothing of the
 // terminal.
 import ./books { Books }
-import ./export
-import ./form { Form, Mistake }
+import ./form { Form }
 import ./ledger { Ledger }
 import ./plan { Plan, is_reordering }
+import ./prompt { Prompt }
 import ./route_tree { RouteTree }
 
 pub table Screen | title: Str {
@@ -47,8 +47,8 @@ pub type App {
   pub readonly earlier: List<Version> = [],
   pub cursor: Cursor = Cursor {},
   pub form: Form? = none,
-  // The file name that was just entered for an export, until main takes it to write the file.
-  pub export_name: Text? = none,
+  // Asks for an export's file name, until that file has been written.
+  pub export_prompt: Prompt? = none,
   // Whether the warning about reopening a period is waiting for its answer.
   pub is_asking_to_reopen: Bool = false,
   // The trace of the selected project, while it takes the place of the Projects screen.
@@ -112,21 +112,11 @@ pub fn App.users(self) -> List<Size> {
     + parties.filter(at => at < services and at != @cursor.service)
 }
 
-// Enters the open form's figures and closes it, or leaves it open with its mistake. An export's
-// form stays open until its file has been written.
+// Enters the open form's figures and closes it, or leaves it open with its mistake.
 pub fn App.submit(edit self) {
-  claim if (old @form)?.subject is some(:export) {
-    identical(@ledger, old @ledger) and identical(@earlier, old @earlier)
-  }
-
   edit form = @form else return
-  if form.subject is :export {
-    @export_name = form.fields[0].typed
-    return
-  }
-
   changed = form.applied_to(@ledger.value) catch mistake {
-    form.mistake = mistake
+    form.prompt.mistake = mistake
     return
   }
 
@@ -146,33 +136,11 @@ pub fn App.submit(edit self) {
     // Uses are entered down a column, so this moves on to the next.
     :use(_, _) => if @cursor.user + 1 < @users().size { @cursor.user += 1 }
     :closing => @cursor.period = @ledger.closed.size - 1
-    :export => {}
   }
 }
 
 pub fn App.period_name(self) -> Str {
   if @look is some(look) { @ledger.closed[look.period].name } else { "(open)" }
-}
-
-// The export of the period that's on the screen.
-pub fn App.to_csv(self) -> Text { export.to_csv(@period_name(), @books.value) }
-
-// **The same text,** however many periods have been closed since, and whatever the open one holds.
-pub proof fn closed_period_exports_the_same(before: App, after: App) {
-  require before.ledger.closed.is_prefix_of(after.ledger.closed)
-  require before.look is some(first) and after.look is some(again) and first.period == again.period
-
-  claim before.to_csv() == after.to_csv()
-}
-
-pub fn App.confirm_export(edit self, name: Str) {
-  @form = none
-  @notice = "{name} was written."
-}
-
-pub fn App.refuse_export(edit self, reason: Str) {
-  edit form = @form else panic("the export's form is open")
-  form.mistake = Mistake { field: 0, message: reason }
 }
 
 // Empties the selected pool one step earlier (-1) or later (1), if there's such a step.

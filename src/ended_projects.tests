@@ -29,7 +29,7 @@ test "a grant that's deleted and added again comes back with its history" {
   if each(false, true) { desk = restarted(desk) }
   expect desk.press("5").contains("Uncovered\nALPHA 1,500.00 300.00\nBeta 600.00 0.00\n(total)")
   _ = desk.press("{home}\r")
-  expect desk.app.to_csv().lines()[1] == "Q1,Alpha,900.00,0.00"
+  expect desk.exported().lines()[1] == "Q1,Alpha,900.00,0.00"
 }
 
 test "no project is renamed to an ended one's name, and a new name is a new grant" {

@@ -1,58 +1,44 @@
-// A period's charges, as the CSV that the bookkeeper gets.
-import csv
-import ./books { Books }
-import ./figures { Usd }
+// An export, from asking for a file name to saying what came of it. The text is made in
+// export/csv_text.stet, and written by export/output_file.stet.
+import ./app { App }
+import ./export/csv_text
+import ./export/output_file
+import ./export/refusal { Refusal }
+import ./plan_file { PlanFile }
+import ./prompt { Field, Mistake, Prompt }
 
-const titles: List<Text> = ["Period", "Project", "Allocated", "Uncovered"]
-
-data Line { project: Text, allocated: Usd, uncovered: Usd }
-
-// A line for each project, and one for the pools with no users if they left anything uncovered.
-fn lines(books: Books) -> List<Line> {
-  spec projects = books.plan.projects
-  claim result.size == projects.size + (if books.outcome.stranded() == 0 { 0 } else { 1 })
-  claim every at, charge in books.outcome.charges {
-    result[at].project == projects[at].name
-      and result[at].allocated == charge.allocated
-      and result[at].uncovered == charge.uncovered
+pub fn ask_for_name(edit app: App) {
+  app.export_prompt = Prompt {
+    title: "Export the charges of {app.period_name()}",
+    fields: [Field { label: "File", hint: "such as charges.csv" }],
   }
-
-  // The last line bills nobody.
-  claim if result.get(projects.size) is some(last) { last.allocated == 0 }
-
-  // **To the cent.**
-  claim result.sum(line => line.allocated + line.uncovered)
-    == books.plan.services.sum(service => service.cost)
-
-  charges = books.outcome.charges
-  var lines = List.filled_by(charges.size, at => Line {
-    project: books.plan.projects[at].name,
-    allocated: charges[at].allocated,
-    uncovered: charges[at].uncovered,
-  })
-
-  stranded = books.outcome.stranded()
-  if stranded != 0 {
-    lines.push(Line { project: "(no users)", allocated: 0, uncovered: stranded })
-  }
-
-  lines
 }
 
-pub fn to_csv(period: Str, books: Books) -> Text {
-  var file = csv.Writer.for_programs(',', line_ending: :lf)
-  file.write_row(titles)
-  for line in lines(books) {
-    file.write_row([period, line.project, line.allocated.text(), line.uncovered.text()])
+// Exports under the name that was entered and closes the prompt, or leaves it open with the reason.
+pub fn submit(edit app: App, name: Str, file: PlanFile, plan_path: Path) {
+  // An export isn't a change.
+  claim identical(app.ledger, old app.ledger) and identical(app.earlier, old app.earlier)
+
+  {
+    file.check_unchanged(plan_path) catch trouble { fail Refusal.plan_file(trouble) }
+    output_file.save(name, text_of(app), plan_path)
+  } catch refusal {
+    edit prompt = app.export_prompt else panic("the name was entered in the prompt")
+    prompt.mistake = Mistake { field: 0, message: refusal.message() }
+    return
   }
 
-  file.take_text()
+  app.export_prompt = none
+  app.notice = "{name} was written."
 }
 
-// An export is known by its first line. A spreadsheet may have put a byte-order mark before that,
-// or a carriage return after it.
-pub fn is_export(file: [u8]) -> Bool {
-  line = file.cut('\n').0
-  unmarked = line.strip_prefix("\u{feff}") else line
-  (unmarked.strip_suffix("\r") else unmarked) == titles.join(",").bytes
+// The export of the period that's on the screen.
+pub fn text_of(app: App) -> Text { csv_text.to_csv(app.period_name(), app.books.value) }
+
+// **The same text,** however many periods have been closed since, and whatever the open one holds.
+pub proof fn closed_period_exports_the_same(before: App, after: App) {
+  require before.ledger.closed.is_prefix_of(after.ledger.closed)
+  require before.look is some(first) and after.look is some(again) and first.period == again.period
+
+  claim text_of(before) == text_of(after)
 }

@@ -3,20 +3,12 @@ import unicode
 import ./figures { Amount, Cap, Usage, dollars }
 import ./ledger { Ledger, NoCosts }
 import ./plan { BadName, CapTooLow, Plan }
-
-pub data Field { label: Text, hint: Text, typed: Text = "" }
+import ./prompt { Field, Mistake, Prompt }
 
 // What a form is for. A position of none means a new one.
-pub type Subject =
-  | service(Size?)
-  | project(Size?)
-  | use(service: Size, party: Size)
-  | closing
-  | export
+pub type Subject = service(Size?) | project(Size?) | use(service: Size, party: Size) | closing
 
-pub data Mistake { field: Size, message: Text }
-
-pub data Form { title: Text, subject: Subject, fields: List<Field>, mistake: Mistake? = none }
+pub data Form { subject: Subject, prompt: Prompt }
 
 pub fn Form.for_service(plan: Plan, at: Size?) -> Form {
   var fields: List<Field> = [
@@ -33,7 +25,7 @@ pub fn Form.for_service(plan: Plan, at: Size?) -> Form {
   }
 
   title = if at is none { "New service" } else { "Change the service" }
-  Form { title, subject: :service(at), fields }
+  Form { subject: :service(at), prompt: Prompt { title, fields } }
 }
 
 pub fn Form.for_project(plan: Plan, at: Size?) -> Form {
@@ -49,7 +41,7 @@ pub fn Form.for_project(plan: Plan, at: Size?) -> Form {
   }
 
   title = if at is none { "New project" } else { "Change the project" }
-  Form { title, subject: :project(at), fields }
+  Form { subject: :project(at), prompt: Prompt { title, fields } }
 }
 
 pub fn Form.for_use(plan: Plan, at: Size, party: Size) -> Form {
@@ -57,18 +49,18 @@ pub fn Form.for_use(plan: Plan, at: Size, party: Size) -> Form {
   user = plan.names()[party]
   usage = service.use_by(user)
   typed = if usage == 0 { "" } else { figures.quantity(usage) }
-  Form {
+  prompt = Prompt {
     title: "How much {user} uses {service.name}",
-    subject: :use(at, party),
     fields: [Field { label: "Use", hint: service.measure, typed }],
   }
+
+  Form { subject: :use(at, party), prompt }
 }
 
 // If no name would do, it says so before one is typed.
 pub fn Form.for_closing(ledger: Ledger) -> Form {
-  Form {
+  prompt = Prompt {
     title: "Close the open period",
-    subject: :closing,
     fields: [Field { label: "Name", hint: "such as March 2027" }],
     mistake: if ledger.open.costs() == 0 {
       Mistake { field: 0, message: NoCosts {}.message() }
@@ -76,14 +68,8 @@ pub fn Form.for_closing(ledger: Ledger) -> Form {
       none
     },
   }
-}
 
-pub fn Form.for_export(period: Str) -> Form {
-  Form {
-    title: "Export the charges of {period}",
-    subject: :export,
-    fields: [Field { label: "File", hint: "such as charges.csv" }],
-  }
+  Form { subject: :closing, prompt }
 }
 
 // Returns the ledger with the form's figures in it.
@@ -102,7 +88,6 @@ pub fn Form.applied_to(self, take ledger: Ledger) -> Ledger fails Mistake {
         ledger.close(@text(0))
         return ledger
       }
-      :export => return ledger
     }
   } catch e {
     fail match e {
@@ -117,7 +102,7 @@ pub fn Form.applied_to(self, take ledger: Ledger) -> Ledger fails Mistake {
   ledger
 }
 
-fn Form.text(self, field: Size) -> Str { unicode.trim(@fields[field].typed) }
+fn Form.text(self, field: Size) -> Str { unicode.trim(@prompt.fields[field].typed) }
 
 fn Form.cost(self) -> Amount {
   figures.read_amount(@text(1)) else fail Mistake {

@@ -93,8 +93,8 @@ test "whatever name and measure a form accepts are read back from the file" (
   var plan = office()
   _ = plan.keep_order()
   var form = Form.for_service(plan, 1)
-  form.fields[0].typed = name
-  form.fields[2].typed = measure
+  form.prompt.fields[0].typed = name
+  form.prompt.fields[2].typed = measure
   changed = form.applied_to(Ledger.new(plan)) catch _ { return }
   expect file_format.decode(file_format.encode(changed)) == changed
 }

@@ -12,7 +12,8 @@ import unix { SignalKind }
 import extra/term_ui as ui
 import ./app { App }
 import ./autosave
-import ./export_file
+import ./export
+import ./export/output_file
 import ./file_format { Unreadable }
 import ./plan_file { PlanFile }
 import ./shutdown
@@ -36,13 +37,11 @@ claim never uses files except [
 ]
 
 claim never uses file_changes.Snapshot.replace_if_unchanged except [PlanFile.save]
-claim never uses io.update except [export_file.save]
+claim never uses io.update except [output_file.save]
 claim never uses io.save_new except [shutdown.keep_beside]
 
 // Nothing is exported without first checking that nothing else has changed the plan's file.
-claim before export_file.save(_, _, _) inside export_if_asked {
-  PlanFile.check_unchanged returned _
-}
+claim before output_file.save(_, _, _) inside export.submit { PlanFile.check_unchanged returned _ }
 
 // Unsaved figures are never left to the terminal alone, unless no new file can be written.
 claim before Console.print(figures) {
@@ -52,32 +51,14 @@ claim before Console.print(figures) {
 
 type State { app: App, file: PlanFile }
 
-fn export_if_asked(plan_path: Path, file: PlanFile, edit app: App) {
-  // An export isn't a change.
-  claim identical(app.ledger, old app.ledger) and identical(app.earlier, old app.earlier)
-
-  name = app.export_name.take() else return
-  file.check_unchanged(plan_path) catch e { return app.refuse_export(why_not_current(e)) }
-  export_file.save(name, app.to_csv(), plan_path) catch e { return app.refuse_export(e.reason) }
-  app.confirm_export(name)
-}
-
-fn why_not_current(trouble: plan_file.Trouble) -> Text {
-  match trouble {
-    :changed =>
-      "Something else has changed or removed the plan's file, so these figures may be out of date."
-    :disk(failure) => "Can't check {failure}."
-  }
-}
-
 // Takes over the terminal, runs the view until it ends, and then puts the terminal back. Returns
 // the exit code, and the signal that stopped it if one did.
 fn run_on_screen(path: Path, edit state: State) -> (u8, SignalKind?) {
   (ending, received) = terminal.full_screen(time_to_stop, screen => with ScreenIo = screen.io() {
     ui.run(edit state, (edit draft, edit provider) => with ui.View = edit provider {
-      view.show(edit draft.app)
+      export_name = view.show(edit draft.app)
       autosave.save_if_due(edit draft.app, edit draft.file, path)
-      export_if_asked(path, draft.file, edit draft.app)
+      if export_name is some(name) { export.submit(edit draft.app, name, draft.file, path) }
     })
   })
 

@@ -1,9 +1,10 @@
-// What surrounds each screen: the keys that work everywhere, and the form that's open.
+// What surrounds each screen: the keys that work everywhere, and the prompt that's open.
 import extra/term_ui as ui
 import extra/tui { Run, Style }
 import ./app { App, Screen }
 import ./books { Books }
 import ./figures { dollars }
+import ./prompt { Prompt }
 import ./screens/cells
 import ./screens/compare
 import ./screens/keys { is_change }
@@ -14,8 +15,9 @@ import ./screens/services
 import ./screens/steps
 
 // This runs again after every key, so change the state only inside a handler, such as
-// `if ui.is_pressed(…)`.
-pub fn show(edit app: App) {
+// `if ui.is_pressed(…)`. The screens use no files, so when a name is entered for an export, this
+// returns it for `export.submit`.
+pub fn show(edit app: App) -> Text? {
   keys.intercept(edit app)
   tabs(edit app)
   if app.look is not none {
@@ -38,6 +40,7 @@ pub fn show(edit app: App) {
   if app.notice.is_empty() { ui.key_help() } else { ui.text(app.notice, style: cells.strong) }
 
   form_dialog(edit app)
+  export_dialog(edit app)
 }
 
 fn tabs(edit app: App) {
@@ -71,27 +74,47 @@ fn totals(books: Books) {
 
 fn form_dialog(edit app: App) {
   edit form = app.form else return
-  var is_submitted = false, is_canceled = false
-  ui.dialog("form", form.title, width: :fixed(78), () => {
-    for edit field in form.fields {
+  answer = dialog(edit form.prompt) else return
+  match answer {
+    :canceled => app.form = none
+    :entered => {
+      app.submit()
+      if app.form is some(refused) and refused.prompt.mistake is some(mistake) {
+        ui.focus(refused.prompt.fields[mistake.field].label)
+      }
+    }
+  }
+}
+
+// Returns the file name, when it's entered.
+fn export_dialog(edit app: App) -> Text? {
+  edit prompt = app.export_prompt else return none
+  match try dialog(edit prompt) {
+    :canceled => app.export_prompt = none
+    :entered => return prompt.fields[0].typed
+  }
+
+  none
+}
+
+type Answer = entered | canceled
+
+fn dialog(edit prompt: Prompt) -> Answer? {
+  var answer: Answer? = none
+  ui.dialog("form", prompt.title, width: :fixed(78), () => {
+    for edit field in prompt.fields {
       ui.row(() => {
         ui.label(field.label, width: :fixed(9))
         if ui.text_input(field.label, edit field.typed, placeholder: field.hint) {
-          is_submitted = true
+          answer = :entered
         }
       })
     }
 
-    ui.text(form.mistake?.message else " ", style: cells.alarm)
+    ui.text(prompt.mistake?.message else " ", style: cells.alarm)
     ui.label("Enter saves · Tab next field · Ctrl-U clears · Esc cancels", style: cells.muted)
-    is_canceled = ui.is_pressed(:escape)
+    if ui.is_pressed(:escape) { answer = :canceled }
   })
 
-  if is_canceled { app.form = none }
-  if is_submitted {
-    app.submit()
-    if app.form is some(refused) and refused.mistake is some(mistake) {
-      ui.focus(refused.fields[mistake.field].label)
-    }
-  }
+  answer
 }

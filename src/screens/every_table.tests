@@ -203,7 +203,7 @@ test "the Projects screen has each charge, and the pools that nobody uses" (seed
     rows.push(["(no users)", "0.00", money(stranded(outcome).uncovered)])
   }
 
-  expect desk.app.to_csv().cut('\n').1
+  expect desk.exported().cut('\n').1
     == rows.map(row => "(open),{row.map(cell => cell.replace(",", "")).join(",")}\n").join("")
 }
 

@@ -2,6 +2,7 @@
 import extra/term_ui as ui
 import ../app { App }
 import ../books { Books }
+import ../export
 import ../figures { dollars }
 import ../form { Form }
 import ../plan { Plan }
@@ -24,7 +25,7 @@ pub fn show(edit app: App) {
     app.form = Form.for_project(app.books.plan, none)
   }
 
-  if ui.is_pressed(:char('x'), help: "export") { app.form = Form.for_export(app.period_name()) }
+  if ui.is_pressed(:char('x'), help: "export") { export.ask_for_name(edit app) }
   if app.books.plan.projects.is_empty() { return }
   if is_change(edit app, :char('e'), help: "edit") {
     app.form = Form.for_project(app.books.plan, app.cursor.project)

@@ -210,11 +210,11 @@ test "any history has the model's amounts, and its closed periods look as they d
     }
 
     model.expect_to_date(edit desk)
-    expect desk.app.to_csv() == model.export_of(model.open_bill(desk))
+    expect desk.exported() == model.export_of(model.open_bill(desk))
   }
 
   for at, bill in model.bills {
     _ = desk.press("5{home}{down.repeat(at)}\r")
-    expect desk.screens() == bill.screens and desk.app.to_csv() == bill.export
+    expect desk.screens() == bill.screens and desk.exported() == bill.export
   }
 }

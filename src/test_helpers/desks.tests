@@ -2,6 +2,7 @@
 import extra/term_ui as ui
 import extra/tui
 import ../app { App }
+import ../export
 import ../ledger { Ledger }
 import ../plan { Plan }
 import ../view
@@ -28,7 +29,7 @@ pub fn Desk.of(take ledger: Ledger) -> Desk {
 fn Desk.frame_after(edit self, keys: Str) -> tui.Frame {
   @session.send_keys(keys)
   edit app = @app
-  @session.render((edit provider) => with ui.View = edit provider { view.show(edit app) })
+  @session.render((edit provider) => with ui.View = edit provider { _ = view.show(edit app) })
 }
 
 // Types the keys, and returns the screen as it's drawn.
@@ -45,3 +46,6 @@ pub fn Desk.press(edit self, keys: Str) -> Text {
   screen = @draw_after(keys).replace("│", " ")
   screen.lines().map(line => line.words().list().join(" ")).join("\n")
 }
+
+// What an export of the period that's on the screen would hold.
+pub fn Desk.exported(self) -> Text { export.text_of(@app) }

@@ -3,16 +3,15 @@ import file_details { resolve_link }
 import io
 import system
 import unicode
-import ./export { is_export }
-
-pub data Refusal { reason: Text }
+import ./csv_text { is_export }
+import ./refusal { Refusal }
 
 // Writes the whole text under the name as it was typed.
 pub fn save(name: Str, text: Str, plan_path: Path) fails Refusal {
   claim before io.update(target, _, _, _) { check_path(target, plan_path) returned _ }
   claim if succeeds { io.update returned _ }
 
-  if unicode.trim(name).is_empty() { fail Refusal { reason: "A name can't be blank." } }
+  if unicode.trim(name).is_empty() { fail Refusal.blank_name }
 
   path = system.any_path(name)
   {
@@ -25,27 +24,23 @@ pub fn save(name: Str, text: Str, plan_path: Path) fails Refusal {
       claim if succeeds { result == text.bytes }
 
       if had is some(bytes) and not bytes.is_empty() and not is_export(bytes) {
-        fail Refusal { reason: "That file isn't an earlier export. Choose another name." }
+        fail Refusal.not_an_export
       }
 
       copy text.bytes
     })
   } catch io.Error(failure) {
-    fail Refusal { reason: "Can't write {failure}." }
+    fail Refusal.write_failed(failure)
   }
 }
 
 fn check_path(path: Path, plan_path: Path) {
   claim if succeeds { lead_to_one_file(path, plan_path) returned false }
 
-  if lead_to_one_file(path, plan_path) {
-    fail Refusal { reason: "That's the file that your figures are kept in. Choose another name." }
-  }
+  if lead_to_one_file(path, plan_path) { fail Refusal.is_the_plan }
 
   found = io.stat(path) else return
-  if found.kind is not :file {
-    fail Refusal { reason: "That's a folder, a pipe or a device." }
-  }
+  if found.kind is not :file { fail Refusal.not_a_file }
 }
 
 // `is_same_file` alone would miss a file that isn't there yet, as a plan's isn't until it's saved.

@@ -1,6 +1,6 @@
-import ./plan { Plan }
-import ./test_helpers/exports { heading }
-import ./test_helpers/plans { sample, small }
+import ../plan { Plan }
+import ../test_helpers/exports { heading }
+import ../test_helpers/plans { sample, small }
 
 fn exported(take plan: Plan, period: Str = "(open)") -> Text { to_csv(period, Books.new(plan)) }
 

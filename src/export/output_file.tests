@@ -1,5 +1,5 @@
 import system { FakeDisk }
-import ./test_helpers/exports { titles }
+import ../test_helpers/exports { titles }
 
 with Fs, Disk, FileInfo, FileControl = FakeDisk.new()
 
@@ -22,7 +22,7 @@ fn expect_only_exports_replaced(contents: [u8]) {
     expect save("out", "new", "plan.json") succeeds
     expect Fs.files["out"] == "new"
   } else {
-    expect save("out", "new", "plan.json") fails Refusal { .. }
+    expect save("out", "new", "plan.json") fails Refusal.not_an_export
     expect Fs.files["out"] == contents
   }
 }

@@ -3,8 +3,7 @@
 import ./ended_projects { last_name }
 import ./figures { Usd }
 import ./plan { Plan, brought_forward }
-import ./route_tree { Column }
-import ./stepdown { Charge }
+import ./stepdown { Charge, Column }
 
 pub type Total = Usd where it >= 0
 

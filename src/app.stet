@@ -2,7 +2,7 @@
 // terminal.
 import ./books { Books }
 import ./form { Form }
-import ./ledger { Ledger }
+import ./ledger { Ledger, open_period_name }
 import ./plan { Plan, is_reordering }
 import ./prompt { Prompt }
 import ./route_tree { RouteTree }
@@ -140,7 +140,7 @@ pub fn App.submit(edit self) {
 }
 
 pub fn App.period_name(self) -> Str {
-  if @look is some(look) { @ledger.closed[look.period].name } else { "(open)" }
+  if @look is some(look) { @ledger.closed[look.period].name } else { open_period_name }
 }
 
 // Empties the selected pool one step earlier (-1) or later (1), if there's such a step.

@@ -5,7 +5,10 @@ import ./books { Books }
 import ./ended_projects { is_ended_as }
 import ./figures { Usd }
 import ./plan { BadName, Plan, are_distinct, is_within }
-import ./route_tree { Column }
+import ./stepdown { Column }
+
+// What the open period is called, until closing gives it a name.
+pub const open_period_name = "(open)"
 
 // A closed period, as it stood at closing.
 pub data Period { name: Text, books: Frozen<Books> }

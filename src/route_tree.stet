@@ -3,7 +3,7 @@ import ./blend { are_apart }
 import ./books { Books }
 import ./outline { Line, adds_up }
 import ./parcels { Flows, Parcel }
-import ./stepdown { Charge }
+import ./stepdown { Charge, Column }
 
 // Money that `pool` passed to the party `to`, and that ended up in the project's share.
 pub data Stop { pool: Size, to: Size, allocated: Parcel, uncovered: Parcel }
@@ -24,9 +24,6 @@ fn begun_at(allocated: Parcel, uncovered: Parcel, service: Size) -> Charge {
 pub type Kind = closed | open | source | own_cost
 
 pub data Row { depth: Size, kind: Kind, stop: Stop }
-
-// The two columns of amounts in a trace.
-pub type Column = allocated | uncovered
 
 spec fn Row.cents(self, column: Column) -> Int {
   parcel = if column is :allocated { @stop.allocated } else { @stop.uncovered }

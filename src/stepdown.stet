@@ -18,6 +18,9 @@ pub data Charge { allocated: Usd, uncovered: Usd }
 
 pub fn Charge.share(self) -> Usd { @allocated + @uncovered }
 
+// One of a charge's two amounts, for claims that hold of both.
+pub type Column = allocated | uncovered
+
 // There's a step for each service, and a charge for each project.
 pub data Outcome { steps: List<Step>, charges: List<Charge> }
 

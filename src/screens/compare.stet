@@ -2,6 +2,7 @@
 import extra/term_ui as ui
 import ../app { App }
 import ../books { Books }
+import ../charge_rows { Row, of_outcome, with_total }
 import ../figures { Usd, dollars }
 import ../stepdown { Charge, Outcome }
 import ./cells { figure, figure_column, money, shortfall }
@@ -48,28 +49,16 @@ fn kept_orders(edit app: App) {
   })
 }
 
-data Line { name: Str, now: Charge, kept: Charge }
+// A row in the present order, and its charge in the kept one.
+data Line { now: Row, kept: Charge }
 
-// A line for each project, one for the pools with no users if there are any, and the totals.
+fn Line.change(self) -> Usd { @now.charge.allocated - @kept.allocated }
+
 fn lines(books: Books, kept: Outcome) -> List<Line> {
-  now = books.outcome
-  var lines = List<Line>()
-  for at, project in books.plan.projects {
-    lines.push(Line { name: project.name, now: now.charges[at], kept: kept.charges[at] })
-  }
-
-  if now.stranded() > 0 or kept.stranded() > 0 {
-    lines.push(Line { name: "(no users)", now: stranded(now), kept: stranded(kept) })
-  }
-
-  lines.push(Line { name: "(total)", now: total(now), kept: total(kept) })
-  lines
-}
-
-fn stranded(outcome: Outcome) -> Charge { Charge { allocated: 0, uncovered: outcome.stranded() } }
-
-fn total(outcome: Outcome) -> Charge {
-  Charge { allocated: outcome.allocated(), uncovered: outcome.uncovered() }
+  projects = books.plan.projects
+  now = with_total(of_outcome(projects, books.outcome, beside: kept.stranded()))
+  then = with_total(of_outcome(projects, kept, beside: books.outcome.stranded()))
+  List.filled_by(now.size, at => Line { now: now[at], kept: then[at].charge })
 }
 
 table Column     | title: Str  | is_comparison: Bool {
@@ -123,7 +112,7 @@ fn columns_for(rows: [Line], is_comparing: Bool, room: Size) -> List<Column> {
 fn width(rows: [Line], column: Column) -> Size {
   widest = match column {
     :name => return name_width
-    :change => rows.max_by(line => (line.now.allocated - line.kept.allocated).abs())
+    :change => rows.max_by(line => line.change().abs())
     else => rows.last()
   }
 
@@ -132,21 +121,21 @@ fn width(rows: [Line], column: Column) -> Size {
 
 fn text(line: Line, column: Column) -> Text {
   match column {
-    :name => line.name
-    :allocated => dollars(line.now.allocated)
+    :name => line.now.name
+    :allocated => dollars(line.now.charge.allocated)
     :kept_allocated => dollars(line.kept.allocated)
-    :change => difference(line.now.allocated - line.kept.allocated)
-    :uncovered => dollars(line.now.uncovered)
+    :change => difference(line.change())
+    :uncovered => dollars(line.now.charge.uncovered)
     :kept_uncovered => dollars(line.kept.uncovered)
   }
 }
 
 fn cell(line: Line, column: Column) {
   match column {
-    :name => ui.label(line.name)
+    :name => ui.label(line.now.name)
     :allocated | :change => figure(text(line, column))
     :kept_allocated | :kept_uncovered => figure(text(line, column), cells.muted)
-    :uncovered => shortfall(line.now.uncovered)
+    :uncovered => shortfall(line.now.charge.uncovered)
   }
 }
 

@@ -3,9 +3,10 @@ import extra/term_ui as ui
 import extra/tui { Key }
 import ../app { App }
 import ../books { Books }
+import ../charge_rows { total_name }
 import ../figures { Usd, dollars }
 import ../form { Form }
-import ../ledger { Ledger }
+import ../ledger { Ledger, open_period_name }
 import ./cells { figure_column, money, shortfall }
 
 pub fn show(edit app: App) {
@@ -69,9 +70,9 @@ fn line(name: Str, books: Books) -> Line {
 fn lines(ledger: Ledger) -> List<Line> {
   var lines = List<Line>()
   for period in ledger.closed { lines.push(line(period.name, period.books.value)) }
-  lines.push(line("(open)", ledger.open.value))
+  lines.push(line(open_period_name, ledger.open.value))
   lines.push(Line {
-    name: "(total)",
+    name: total_name,
     costs: lines.sum(each => each.costs),
     allocated: lines.sum(each => each.allocated),
     uncovered: lines.sum(each => each.uncovered),
@@ -99,31 +100,6 @@ fn periods(rows: [Line], edit selected: Size) {
   })
 }
 
-data ProjectLine { name: Text, is_ended: Bool = false, allocated: Usd = 0, uncovered: Usd }
-
-// A line for each project, one for the pools with no users if there were any, and the totals.
-fn project_lines(ledger: Ledger) -> List<ProjectLine> {
-  var lines = ledger.standings().map(standing => ProjectLine {
-    name: standing.account.name,
-    is_ended: standing.is_ended,
-    allocated: standing.account.allocated,
-    uncovered: standing.account.uncovered,
-  })
-
-  stranded = ledger.stranded()
-  if stranded > 0 {
-    lines.push(ProjectLine { name: "(no users)", uncovered: stranded })
-  }
-
-  lines.push(ProjectLine {
-    name: "(total)",
-    allocated: lines.sum(each => each.allocated),
-    uncovered: lines.sum(each => each.uncovered),
-  })
-
-  lines
-}
-
 fn projects(ledger: Ledger, edit selected: Size) {
   columns = [
     ui.TableColumn { title: "Project" },
@@ -131,12 +107,13 @@ fn projects(ledger: Ledger, edit selected: Size) {
     figure_column("Uncovered"),
   ]
 
-  rows = project_lines(ledger)
+  standings = ledger.standings()
+  rows = charge_rows.with_total(charge_rows.to_date(standings, ledger.stranded()))
   selected = ui.table_list("standings", columns, rows.size, selected, (row, column) => {
     match column {
       0 => cells.name_and_note(rows[row].name, if rows[row].is_ended { " (ended)" } else { "" })
-      1 => money(rows[row].allocated)
-      else => shortfall(rows[row].uncovered)
+      1 => money(rows[row].charge.allocated)
+      else => shortfall(rows[row].charge.uncovered)
     }
   })
 }

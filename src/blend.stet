@@ -35,7 +35,6 @@ pub spec fn from_pile(piles: [Int], at: Int, count: Int) -> Int {
 // Blends piles of cents evenly, and returns which cents of each pile are in `span` of the blend.
 pub fn unblend(piles: [Int], span: Span) -> List<Span> {
   proved require piles.all(pile => pile >= 0) and 0 <= span.start <= span.end <= piles.sum()
-  require piles.all(pile => pile >= 0) and 0 <= span.start <= span.end <= piles.sum()
 
   claim result.size == piles.size
   claim result.sum(part => part.end - part.start) == span.end - span.start

@@ -33,9 +33,6 @@ pub data Version { ledger: Frozen<Ledger>, cursor: Cursor }
 // Which closed period is on the screen, and where the treasurer was before she looked back at it.
 pub data Look { period: Size, cursor: Cursor }
 
-// The keys that an arrow key begins with, which a slow connection may deliver one at a time.
-pub type ArrowStart = escape(at: Duration) | bracket
-
 // Whatever is large is Frozen, since the whole App is copied for each key.
 pub type App {
   pub readonly ledger: Frozen<Ledger>,
@@ -55,8 +52,6 @@ pub type App {
   pub tracing: Tracing? = none,
   // What the last key did, if that isn't plain to see.
   pub notice: Text = "",
-  // The last key, if it may have been part of an arrow key.
-  pub arrow_start: ArrowStart? = none,
 }
   claim match @look {
     some(look) =>
@@ -259,7 +254,11 @@ pub fn App.undo(edit self) {
     none => identical(@ledger, old @ledger)
   }
 
-  version = @earlier.pop() else return @notice.add("There's nothing to undo.")
+  version = @earlier.pop() else {
+    @notice = "There's nothing to undo."
+    return
+  }
+
   @set_ledger(version.ledger)
   @cursor = version.cursor
   @notice = "Undone."

@@ -16,6 +16,7 @@ import ./export
 import ./export/output_file
 import ./file_format { Unreadable }
 import ./plan_file { PlanFile }
+import ./screens/split_arrows { ArrowWatch }
 import ./shutdown
 import ./view
 
@@ -49,14 +50,14 @@ claim before Console.print(figures) {
     or any io.save_new(_, _, _) failed failure { failure.reason is not :exists }
 }
 
-type State { app: App, file: PlanFile }
+type State { app: App, file: PlanFile, arrows: ArrowWatch }
 
 // Takes over the terminal, runs the view until it ends, and then puts the terminal back. Returns
 // the exit code, and the signal that stopped it if one did.
 fn run_on_screen(path: Path, edit state: State) -> (u8, SignalKind?) {
   (ending, received) = terminal.full_screen(time_to_stop, screen => with ScreenIo = screen.io() {
     ui.run(edit state, (edit draft, edit provider) => with ui.View = edit provider {
-      export_name = view.show(edit draft.app)
+      export_name = view.show(edit draft.app, edit draft.arrows)
       autosave.save_if_due(edit draft.app, edit draft.file, path)
       if export_name is some(name) { export.submit(edit draft.app, name, draft.file, path) }
     })
@@ -80,7 +81,7 @@ fn main() -> u8 {
     }
   }
 
-  var state = State { app: App.new(file.saved.value), file }
+  var state = State { app: App.new(file.saved.value), file, arrows: ArrowWatch.new() }
   (exit_code, received) = run_on_screen(path, edit state) catch e {
     (report("can't use the terminal: {e}"), none)
   }

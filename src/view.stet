@@ -12,13 +12,14 @@ import ./screens/periods
 import ./screens/projects
 import ./screens/routes
 import ./screens/services
+import ./screens/split_arrows { ArrowWatch }
 import ./screens/steps
 
 // This runs again after every key, so change the state only inside a handler, such as
 // `if ui.is_pressed(…)`. The screens use no files, so when a name is entered for an export, this
 // returns it for `export.submit`.
-pub fn show(edit app: App) -> Text? {
-  keys.intercept(edit app)
+pub fn show(edit app: App, edit arrows: ArrowWatch) -> Text? {
+  keys.end_notice_or_drop_stray_key(edit app, edit arrows)
   tabs(edit app)
   if app.look is not none {
     ui.label("Looking back at {app.period_name()}", style: cells.banner)

@@ -2,28 +2,17 @@
 import extra/term_ui as ui
 import extra/tui { Key }
 import ../app { App }
+import ./split_arrows { ArrowWatch }
 
-const longest_split = 1s
-
-// A notice lasts until the next key. But Down, for one, is sent as Esc, `[` and `B`, and on a slow
-// connection those arrive as three keys. So that `[` is dropped, or it would move a pool. If it
-// comes too late to be told from a real one, the letter leaves the move's notice showing.
-pub fn intercept(edit app: App) {
+// A notice lasts until the next key that's typed, so the rest of an arrow key doesn't hide that it
+// has moved a pool. The two jobs share a handler, since each one costs a pass of the view for every
+// key.
+pub fn end_notice_or_drop_stray_key(edit app: App, edit arrows: ArrowWatch) {
   now = ui.elapsed()
   ui.intercept_keys(event => {
-    start = app.arrow_start.take()
-    match event {
-      :key(:escape, _) => app.arrow_start = :escape(now)
-      :key(:char('['), :plain) => {
-        if start is some(:escape(at)) and now - at <= longest_split { return true }
-        app.arrow_start = :bracket
-      }
-      :key(:char('A'..='Z'), :plain) if start is some(:bracket) => return false
-      else => {}
-    }
-
-    app.notice.clear()
-    false
+    reading = arrows.read(event, now)
+    if reading is :typed { app.notice.clear() }
+    reading is :stray_bracket
   })
 }
 

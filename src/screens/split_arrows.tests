@@ -1,4 +1,3 @@
-// An arrow key is sent as Esc, `[` and a letter, and a slow connection may split those up.
 import random
 import server/scenarios { read_file }
 import ../test_helpers/desks { Desk, down, escape, up }

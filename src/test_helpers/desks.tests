@@ -5,6 +5,7 @@ import ../app { App }
 import ../export
 import ../ledger { Ledger }
 import ../plan { Plan }
+import ../screens/split_arrows { ArrowWatch }
 import ../view
 
 pub const up = "\x1b[A"
@@ -18,18 +19,21 @@ pub const clear = "\x15"
 pub fn click(column: Int, row: Int) -> Text { "\x1b[<0;{column + 1};{row + 1}M" }
 
 // An app, and the terminal that it's drawn on.
-pub data Desk { app: App, session: ui.Session }
+pub data Desk { app: App, arrows: ArrowWatch, session: ui.Session }
 
 pub fn Desk.new(take plan: Plan) -> Desk { Desk.of(Ledger.new(plan)) }
 
 pub fn Desk.of(take ledger: Ledger) -> Desk {
-  Desk { app: App.new(ledger), session: ui.Session.new((80, 24)) }
+  Desk { app: App.new(ledger), arrows: ArrowWatch.new(), session: ui.Session.new((80, 24)) }
 }
 
 fn Desk.frame_after(edit self, keys: Str) -> tui.Frame {
   @session.send_keys(keys)
   edit app = @app
-  @session.render((edit provider) => with ui.View = edit provider { _ = view.show(edit app) })
+  edit arrows = @arrows
+  @session.render((edit provider) => with ui.View = edit provider {
+    _ = view.show(edit app, edit arrows)
+  })
 }
 
 // Types the keys, and returns the screen as it's drawn.

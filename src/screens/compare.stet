@@ -4,7 +4,7 @@ import ../app { App }
 import ../books { Books }
 import ../charge_rows { Row, of_outcome, with_total }
 import ../figures { Usd, dollars }
-import ../stepdown { Charge, Outcome }
+import ../stepdown { Outcome }
 import ./cells { figure, figure_column, money, shortfall }
 import ./keys { is_change }
 
@@ -49,16 +49,28 @@ fn kept_orders(edit app: App) {
   })
 }
 
-// A row in the present order, and its charge in the kept one.
-data Line { now: Row, kept: Charge }
+// The same rows in the present order and in a kept one, with the totals last.
+data Comparison { now: List<Row>, kept: List<Row> }
 
-fn Line.change(self) -> Usd { @now.charge.allocated - @kept.allocated }
-
-fn lines(books: Books, kept: Outcome) -> List<Line> {
+fn Comparison.of(books: Books, kept: Outcome) -> Comparison {
   projects = books.plan.projects
-  now = with_total(of_outcome(projects, books.outcome, beside: kept.stranded()))
-  then = with_total(of_outcome(projects, kept, beside: books.outcome.stranded()))
-  List.filled_by(now.size, at => Line { now: now[at], kept: then[at].charge })
+  Comparison {
+    now: with_total(of_outcome(projects, books.outcome, beside: kept.stranded())),
+    kept: with_total(of_outcome(projects, kept, beside: books.outcome.stranded())),
+  }
+}
+
+fn Comparison.change(self, row: Size) -> Usd {
+  @now[row].charge.allocated - @kept[row].charge.allocated
+}
+
+// Either up or down.
+fn Comparison.largest_change(self) -> Usd {
+  require @now.size == @kept.size
+
+  var largest = Usd(0)
+  for row in 0..@now.size { largest = max(largest, @change(row).abs()) }
+  largest
 }
 
 table Column     | title: Str  | is_comparison: Bool {
@@ -76,8 +88,10 @@ pub fn outcomes(edit app: App) {
 
   at = app.cursor.kept_order
   is_comparing = not app.books.kept_outcomes.is_empty()
-  rows =
-    lines(app.books, if is_comparing { app.books.kept_outcomes[at] } else { app.books.outcome })
+  rows = Comparison.of(
+    app.books,
+    if is_comparing { app.books.kept_outcomes[at] } else { app.books.outcome },
+  )
   title = if is_comparing { "Outcome now, beside kept order {at + 1}" } else { "Outcome" }
   ui.panel(title, () => ui.with_size((room, _) => {
     shown = columns_for(rows, is_comparing, room)
@@ -90,9 +104,13 @@ pub fn outcomes(edit app: App) {
     })
 
     selected = app.cursor.compared
-    app.cursor.compared = ui.table_list("outcomes", columns, rows.size, selected, (row, column) => {
-      cell(rows[row], shown[column])
-    })
+    app.cursor.compared = ui.table_list(
+      "outcomes",
+      columns,
+      rows.now.size,
+      selected,
+      (row, column) => { cell(rows, row, shown[column]) },
+    )
   }))
 }
 
@@ -100,7 +118,7 @@ pub fn outcomes(edit app: App) {
 const name_width = 12
 
 // The kept order's allocated amount is the first to go, since the change says as much.
-fn columns_for(rows: [Line], is_comparing: Bool, room: Size) -> List<Column> {
+fn columns_for(rows: Comparison, is_comparing: Bool, room: Size) -> List<Column> {
   wanted = Column.all.filter(column => is_comparing or not column.is_comparison)
 
   // Each column is followed by a gap, or by the scroll bar.
@@ -109,33 +127,33 @@ fn columns_for(rows: [Line], is_comparing: Bool, room: Size) -> List<Column> {
 }
 
 // No amount is larger than its total, which is last, but a change may be.
-fn width(rows: [Line], column: Column) -> Size {
+fn width(rows: Comparison, column: Column) -> Size {
   widest = match column {
     :name => return name_width
-    :change => rows.max_by(line => line.change().abs())
-    else => rows.last()
+    :change => difference(rows.largest_change())
+    else => text(rows, rows.now.size - 1, column)
   }
 
-  max(column.title.size, text(widest else panic("there's a total"), column).size + 1)
+  max(column.title.size, widest.size + 1)
 }
 
-fn text(line: Line, column: Column) -> Text {
+fn text(rows: Comparison, row: Size, column: Column) -> Text {
   match column {
-    :name => line.now.name
-    :allocated => dollars(line.now.charge.allocated)
-    :kept_allocated => dollars(line.kept.allocated)
-    :change => difference(line.change())
-    :uncovered => dollars(line.now.charge.uncovered)
-    :kept_uncovered => dollars(line.kept.uncovered)
+    :name => rows.now[row].name
+    :allocated => dollars(rows.now[row].charge.allocated)
+    :kept_allocated => dollars(rows.kept[row].charge.allocated)
+    :change => difference(rows.change(row))
+    :uncovered => dollars(rows.now[row].charge.uncovered)
+    :kept_uncovered => dollars(rows.kept[row].charge.uncovered)
   }
 }
 
-fn cell(line: Line, column: Column) {
+fn cell(rows: Comparison, row: Size, column: Column) {
   match column {
-    :name => ui.label(line.now.name)
-    :allocated | :change => figure(text(line, column))
-    :kept_allocated | :kept_uncovered => figure(text(line, column), cells.muted)
-    :uncovered => shortfall(line.now.charge.uncovered)
+    :name => ui.label(rows.now[row].name)
+    :allocated | :change => figure(text(rows, row, column))
+    :kept_allocated | :kept_uncovered => figure(text(rows, row, column), cells.muted)
+    :uncovered => shortfall(rows.now[row].charge.uncovered)
   }
 }
 

@@ -1,54 +1,97 @@
 # Overhead Passed Down the Line
 
-A full-screen terminal program that steps shared office costs down onto sponsored projects. It empties
-one service's cost pool at a time into the remaining services and the projects, in proportion to their
-use. Then it shows where each dollar came from, and what capped grants leave uncovered. It bills one
-period at a time, and holds each grant to its cap across them all.
+This is a full-screen terminal program for the treasurer of a nonprofit that handles payroll, legal work
+and bookkeeping for several sponsored projects. It divides those shared costs among the projects, shows
+where each dollar of a charge came from, and shows what the projects' grants won't pay for.
 
-## Running it
+## How it divides the costs
+
+You enter each shared *service* with its cost, each *project* with its grant's *cap* on overhead, if it has
+one, and how much the projects and the other services use each service.
+
+A service's *pool* is its own cost plus whatever other services have passed to it. The program empties the
+pools one at a time, in an order that you choose. Each is split by use among the projects and the services
+whose pools haven't been emptied yet. All that reaches a project is its *share*. The part that its grant
+pays is *allocated*, and whatever is beyond the cap is *uncovered*. If nobody that's left uses a service,
+its whole pool is uncovered too, under the service's name.
+
+You bill one *period* at a time, and *close* it to fix its charges. A cap holds across all the periods, so
+a grant's *room* is its cap less what the closed periods allocated to it.
+
+## Billing a period
+
+From this folder, build the program and start it on a copy of the sample.
 
     stet build
     cp sample.json tmp/try.json
     tmp/main tmp/try.json
 
-Each change is saved in that file at once. To start from nothing, name a file that doesn't exist yet.
+1. **Read the charges.** The Services screen lists three pools, and what each project is charged. Its
+   totals are below them.
+
+       Costs 114,250.00 = allocated 99,899.23 + uncovered 14,350.77
+
+2. **Try another order.** Press `k` to keep the present order to compare with, and then `]` twice to empty
+   Payroll last. That brings the uncovered total down to 9,851.33, and charges StarFit 5,297.12 more.
+
+3. **Trace a charge.** To see why, press `2` for the Projects screen, and Enter to trace StarFit's charge.
+   Each row is a *stop*, which is a pool that the money passed through on its way. Press Right to open the
+   first stop, and see where its money came from. Left would close it again.
+
+       ▾ Payroll             6 of 14 staff          27,115.38
+         · its own cost                             20,571.43
+         ▸ Bookkeeping       520 of 2,100 entries    3,415.38
+         · Legal             45 of 225 hours         3,128.57
+       ▸ Bookkeeping         410 of 2,100 entries    6,283.41
+       · Legal               20 of 225 hours         3,244.45
+
+4. **Go back to the first order.** Press `4` for the Compare screen, and Enter to use the order that you
+   kept. The totals are those of step 1 again.
+
+5. **Close the period.** Press `5` for the Periods screen and then `c`, type `2026` and press Enter. The
+   next period opens with every cost at 0, and everything else the same.
+
+       2026       114,250.00   99,899.23   14,350.77
+       (open)           0.00        0.00        0.00
+
+6. **Export its charges for the bookkeeper.** Press Enter to look back at 2026. Then press `2` and `x`, type
+   `tmp/charges.csv` and press Enter. That file now holds these lines.
+
+       Period,Project,Allocated,Uncovered
+       2026,StarFit,31346.12,0.00
+       2026,GeneGraph,35000.00,11038.28
+       2026,TideModel,18000.00,3312.49
+       2026,PlotKit,15553.11,0.00
+
+7. **Quit.** Press `q`. There's no key for saving, since each change was saved in `tmp/try.json` at once.
+
+To start from nothing, name a file that doesn't exist yet.
+
+## The screens and their keys
+
+| Key | Screen | What you do there |
+|-|-|-|
+| `1` | Services | `a` adds a service and its cost, `e` edits it and `d` deletes it. `[` and `]` empty its pool earlier or later, and `k` keeps this order to compare with. |
+| `2` | Projects | `a` adds a project and its cap, which is an amount such as `5,000`, a rate such as `10% of 80,000`, or blank for no cap. `e` edits it and `d` deletes it. Enter traces its charge until you press Esc, and `x` exports the period's charges. The line below the list has what closed periods allocated to it, and its room. |
+| `3` | Use and steps | Left and Right go through the steps, each of which empties one pool. Enter sets how much the selected project or service uses that step's service. |
+| `4` | Compare | Up and Down choose a kept order to set beside the present one. Enter goes back to it, and `d` deletes it. |
+| `5` | Periods | `c` closes the open period under a name. `r` reopens the latest closed one, and drops all that was entered since. Enter looks back at a closed period on screens 1 to 4, until you press `5`. The second list has each project's amounts to date. |
+
+Up and Down select a row, Tab moves between two lists, and `q` quits. `u` undoes a change, even a closing
+or a reopening, as far back as the start of the run. A key that acts on a row only works while that row's
+list has the highlight.
+
 A terminal of 80 by 24 is enough while the costs to date and each cap are under a billion. Names of more
 than 11 letters may then be cut short, and so may a kept order, or a trace's "For using". Whatever is cut
 ends in `…`, and a wider terminal shows it.
 
-| Key | Screen | What you do there |
-|-|-|-|
-| `1` | Services | `a` adds a service and its cost, `e` edits and `d` deletes. `[` and `]` empty its pool earlier or later, and `k` keeps this order to compare with. |
-| `2` | Projects | `a` adds a project and its cap, such as `5,000` or `10% of 80,000`. `e` edits and `d` deletes. Enter traces its charge, and `x` exports the period's charges. The line below the list has what closed periods allocated to it, and the room that's left. |
-| `3` | Use and steps | Left and Right go through the steps. Enter sets how much the selected project or service uses that step's service. |
-| `4` | Compare | Up and Down choose a kept order to set beside the present one. Enter goes back to it, and `d` deletes it. |
-| `5` | Periods | `c` closes the open period under a name, and `r` reopens the latest closed one. Enter looks back at a closed period on screens 1 to 4, until you press `5`. The second list has each project's amounts to date. |
+## Exports, ended projects and unsaved figures
 
-Up and Down select a row, Tab moves between two lists, `u` undoes a change and `q` quits. A key that acts
-on a row only works while that row's list has the highlight.
-
-With the sample, press `k` and then `]` twice: emptying Payroll last brings the uncovered total down from
-14,350.77 to 9,851.33, and charges StarFit 5,297.12 more. To see why, press `2` and Enter. Right opens a
-stop, Left closes it, and Esc goes back.
-
-    ▾ Payroll             6 of 14 staff          27,115.38
-      · its own cost                             20,571.43
-      ▸ Bookkeeping       520 of 2,100 entries    3,415.38
-      · Legal             45 of 225 hours         3,128.57
-    ▸ Bookkeeping         410 of 2,100 entries    6,283.41
-    · Legal               20 of 225 hours         3,244.45
-
-To give the bookkeeper a period's charges, press `x` on the Projects screen and enter a file name, such as
-`charges.csv`. That exports the period that's shown, so look back first for a closed one. A relative name
-is taken from the folder where you started the program. An empty file or an earlier export is replaced with
-no question asked, and any other file is refused. So is any export once something else has changed or
-removed the plan's file: quit and start again. Pools that nobody used share a last line, `(no users)`.
-
-    Period,Project,Allocated,Uncovered
-    (open),StarFit,31346.12,0.00
-    (open),GeneGraph,35000.00,11038.28
-    (open),TideModel,18000.00,3312.49
-    (open),PlotKit,15553.11,0.00
+An export is of the period that's shown, and calls the open one `(open)`. It has a line for every project,
+and no total. If pools that nobody used left anything uncovered, they share a last line, `(no users)`. A
+relative file name is taken from the folder where you started the program. An empty file or an earlier
+export is replaced with no question asked, and any other file is refused. If something else has changed or
+removed the plan's file, the program neither saves nor exports, so quit and start again.
 
 A deleted project that had a share in a closed period is listed as ended. Adding a project under its name,
 in any case, brings it back with its history. No other project can be renamed to that name, so a new grant
@@ -87,8 +130,9 @@ first free one of `plan.json.unsaved2`, `plan.json.unsaved3` and so on. It opens
 
 ## What's proved
 
-The proofs are about the figures that the program holds once it has read them. The keys, the forms, the
-screens, and the text that's saved, loaded or exported are only tested.
+What's proved holds for every input, and not just for those that were tried. The proofs are about the
+figures that the program holds once it has read them. The keys, the forms, the screens, and the text that's
+saved, loaded or exported are only tested.
 
 For every period, with the pools in any order:
 
@@ -110,6 +154,7 @@ For every history of periods:
 - A deleted project that has had a share stays ended under its last name, through every edit and closing,
   until it's brought back. One that's added under that name has the history of the last such project, and
   under any other name has none. No edit gives that name to any other project that doesn't have it already.
+- The names that the list to date has as ended are just the last names of those projects.
 - Each period begins with just what the earlier ones allocated to each project and left uncovered.
 - The projects' amounts to date, with the pools that nobody used, add up to the costs of all periods.
 - Closing keeps the period's figures and outcome as they stood. The next period has the same services,
@@ -154,6 +199,8 @@ For every edit and save:
 
 ## What's checked at run time
 
+The program checks these as it runs:
+
 - That the file hasn't changed, just before each save and export. Another kind of program that wrote it in the
   instant after that check wouldn't be noticed. It's checked again at the end of a run that changed it.
 - That an export's name doesn't lead to the plan's file, and that any file there is empty or an earlier
@@ -165,13 +212,14 @@ For every edit and save:
 
 ## What's only tested
 
+Tests check these, and no proof does:
+
 - That each figure in a trace is within two cents for each service of what a calculator gives, on random
   plans of up to 24 services.
 - That the list of where a charge began agrees with the ends of its routes, service by service.
 - Who gets an odd cent, against a slow model.
-- Which projects are listed to date, under which names and with which amounts, that those listed as ended
-  are the ones that come back, also after a restart, and that a look back shows the screens and traces as
-  they were at closing. Random histories are compared with a slow model.
+- The rest of the list to date, that ended projects come back after a restart too, and that a look back
+  shows the screens and traces as they were at closing. Random histories are compared with a slow model.
 - That a file is refused if a closed period's recorded outcome doesn't follow from its figures.
 - Reading what's typed, and that each key and form makes the right edit to the highlighted row.
 - That a `[` just after Esc moves no pool, and that each move is named, on random keys at any pace.
@@ -184,6 +232,7 @@ For every edit and save:
 - That an export is of the period that's shown, and has the screen's amounts, on random plans and
   histories. Its quoting, which names are refused, which files count as earlier exports, a failing disk
   and two copies exporting to one file.
+- The steps under "Billing a period".
 - The built program, on 100 services and 1,000 projects with costs and uses at their limits, and on 120
   closed periods of 10 services and 100 projects. Its speed and memory were only measured by hand: with
   those periods, a change takes 40 to 60 ms to save, and keeps about 120 KB for undo.
@@ -192,14 +241,23 @@ For every edit and save:
 
 | In src/ | What it has |
 |-|-|
-| figures, plan | What the treasurer enters |
-| stepdown, books | The step-down method and its rules, and a plan with its outcomes |
+| figures, plan, plan/ | What the treasurer enters for a period, and the edits that she can make to it |
+| stepdown, books | How the pools are emptied and the caps applied, and a plan with its outcomes |
 | ledger, accounts | The closed and open periods, and what each project carries forward |
+| ended_projects | Which projects have ended, and under what names |
+| charge_rows | The rows of charges that an export and the screens list |
 | blend, parcels, route_tree | Following a charge back |
 | outline, proofs/ | What only the proofs about tracing use |
-| export, export_file | A period's charges as CSV, and writing them to a file |
-| app, form | The state of the interface, and its forms |
+| file_format, plan_file | The layout of the plan's file and its checks, and reading and saving it |
+| export, export/ | An export from start to end, with its text, its file and its refusals |
+| app, form, prompt | The state of the interface, its forms, and the box that they're typed into |
 | view, screens/ | The screens and their keys |
-| main, plan_file | Starting, loading, saving and keeping unsaved figures |
+| main, autosave, shutdown | Starting a run, saving each change, and keeping unsaved figures at its end |
+| end_to_end/ | Tests that run the whole program on a simulated machine |
+| test_helpers/ | The plans, terminals and other helpers that the tests share |
 
-NOTES.md has the rules that must always hold, and the smaller ones.
+A module's own tests are beside it, in a `.tests` file of the same name. In screens/, every_table.tests and
+random_histories.tests check all the screens together. test/run.stet types into the built program.
+`stet prove --thorough` proves the claims, and `stet test --thorough --scripts` runs all the tests.
+
+NOTES.md has the rules that must always hold, and the smaller ones that aren't given here.

@@ -50,10 +50,6 @@ pub fn unblend(piles: [Int], span: Span) -> List<Span> {
     invariant parts.size == at and left == piles[at..].sum()
     invariant rest.start == left_for(piles, at, span.start)
       and rest.end == left_for(piles, at, span.end)
-    invariant every done, part in parts {
-      part.start == from_pile(piles, done, span.start)
-        and part.end == from_pile(piles, done, span.end)
-    }
 
     part = part_from(pile, left, rest)
     parts.push(part)

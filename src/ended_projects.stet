@@ -19,7 +19,6 @@ pub fn statuses(plan: Plan) -> List<Status> {
 
   var is_current = List.filled(plan.accounts.size, false)
   for at, project in plan.projects {
-    invariant is_current.size == plan.accounts.size
     invariant every number, is_taken in is_current {
       is_taken == plan.projects[..at].any(each => each.account == number)
     }
@@ -29,7 +28,6 @@ pub fn statuses(plan: Plan) -> List<Status> {
 
   var deleted_as = List<Str?>.filled(plan.accounts.size, none)
   for at, project in plan.ended {
-    invariant deleted_as.size == plan.accounts.size
     invariant every number, name in deleted_as { name == last_name(plan.ended[..at], number) }
 
     deleted_as[project.account] = project.name

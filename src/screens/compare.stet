@@ -2,7 +2,7 @@
 import extra/term_ui as ui
 import ../app { App }
 import ../books { Books }
-import ../charge_rows { Row, of_outcome, with_total }
+import ../charge_rows { Row, of_outcome, of_period, with_total }
 import ../figures { Usd, dollars }
 import ../stepdown { Outcome }
 import ./cells { figure, figure_column, money, shortfall }
@@ -49,7 +49,8 @@ fn kept_orders(edit app: App) {
   })
 }
 
-// The same rows in the present order and in a kept one, with the totals last.
+// The same rows in the present order and in a kept one, with the totals last. If no order is kept,
+// `kept` is empty, and the columns that compare aren't shown.
 data Comparison { now: List<Row>, kept: List<Row> }
 
 fn Comparison.of(books: Books, kept: Outcome) -> Comparison {
@@ -88,10 +89,12 @@ pub fn outcomes(edit app: App) {
 
   at = app.cursor.kept_order
   is_comparing = not app.books.kept_outcomes.is_empty()
-  rows = Comparison.of(
-    app.books,
-    if is_comparing { app.books.kept_outcomes[at] } else { app.books.outcome },
-  )
+  rows = if is_comparing {
+    Comparison.of(app.books, app.books.kept_outcomes[at])
+  } else {
+    Comparison { now: with_total(of_period(app.books)), kept: [] }
+  }
+
   title = if is_comparing { "Outcome now, beside kept order {at + 1}" } else { "Outcome" }
   ui.panel(title, () => ui.with_size((room, _) => {
     shown = columns_for(rows, is_comparing, room)
